@@ -1,0 +1,23 @@
+# Notes
+
+## Open questions
+- **Is a loop's printed requirement public?** The spec says that only a piece's owner knows its
+  size, so the requirement is taken to be the loop's size, and is hidden until a challenge.
+- **How do hills and brakes differ?** The spec gives a rule only for loops. Here every obstacle
+  needs its size. A brake keeps all of that, a hill keeps half, and a loop keeps 1.
+- **How many of the four players are people?** One. A shared screen couldn't hide a second hand.
+- **What is a past bluff?** A piece that stopped the marble when the track was turned over.
+- **Are the shapes in a hand public?** No. A shape is seen once it's on the track.
+
+## Rules that must always hold
+1. **The marble obeys the numbers.** It clears a loop only if it arrives with at least the loop's
+   requirement, it stops at the first piece that it can't pass, and the energy shown at each joint
+   is the whole number that it really has there.
+2. **The one who was wrong pays.** A challenge costs the last builder one token if the marble
+   stops, and the challenger one if it finishes. Nobody loses a token in any other way.
+3. **Nobody peeks.** Until a challenge, neither my screen nor a computer player knows the size of
+   anyone else's piece. Computers go by their own cards, the visible shapes and past bluffs alone.
+4. **Nobody switches a piece.** What I build leaves my hand, goes on the end of the track, and is
+   the same piece when it's turned over.
+5. **The game never gets stuck.** Turns go round the players who still have tokens, whoever has
+   the turn has a move, and the game ends with one winner.
