@@ -1,0 +1,123 @@
+// The rules of play. The hands and the track are private, so only this module knows every size.
+import random
+import ./deck
+import ./marble
+import ./piece { Energy, Piece }
+import ./seats { Seat, Tokens, next_player, seat_count, starting_tokens }
+
+pub const hand_size = 4
+
+pub data Placed { builder: Seat, piece: Piece }
+
+type Hands = [List<Piece>; seat_count]
+
+pub type Game {
+  pub readonly tokens: Tokens,
+  pub readonly turn: Seat,
+  hands: Hands,
+  track: List<Placed>,
+  rng: random.Rng,
+}
+  // The turn never goes to a player who is out.
+  claim @tokens[@turn] > 0
+  // The last builder is someone else, who has a token to lose.
+  claim if @track.last() is some(last) { last.builder != @turn and @tokens[last.builder] > 0 }
+  // When there's nobody to challenge, there's a piece to build.
+  claim if @track.is_empty() { not @hands[@turn].is_empty() }
+
+// What a challenge turned up. `joints` has the marble's energy at each joint that it reached.
+pub data Showdown {
+  track: List<Placed>,
+  joints: List<Energy>,
+  builder: Seat,
+  challenger: Seat,
+  loser: Seat,
+}
+
+// Returns the piece that stopped the marble, or none if it finished.
+pub fn Showdown.stopper(self) -> Placed? { @track.get(@joints.size - 1) }
+
+pub fn Game.new(seed: Int) -> Game {
+  claim every seat in 0..seat_count { result.tokens[seat] == starting_tokens }
+
+  var rng = random.new(seed)
+  tokens: Tokens = [starting_tokens; seat_count]
+  hands = deal(edit rng, tokens)
+  Game { tokens, turn: 0, hands, track: [], rng }
+}
+
+fn deal(edit rng: random.Rng, tokens: Tokens) -> Hands {
+  claim every seat in 0..seat_count {
+    result[seat].size == if tokens[seat] > 0 { hand_size } else { 0 }
+  }
+
+  var cards = deck.cards()
+  rng.shuffle(edit cards)
+  var hands: Hands = [[], [], [], []]
+  for seat in 0..seat_count {
+    if tokens[seat] == 0 { continue }
+    hands[seat] = copy cards[seat * hand_size..(seat + 1) * hand_size]
+    hands[seat].sort_by(card => (Int(card.shape), card.size))
+  }
+
+  hands
+}
+
+pub fn Game.is_over(self) -> Bool { seats.winner(@tokens) is not none }
+
+pub fn Game.can_build(self, card: Size) -> Bool { not @is_over() and card < @hands[@turn].size }
+
+pub fn Game.can_challenge(self) -> Bool { not @track.is_empty() }
+
+pub proof fn there_is_always_a_move(game: Game) {
+  claim game.is_over() != (game.can_build(0) or game.can_challenge())
+}
+
+// The player whose turn it is adds the card at this position in their hand to the track.
+pub fn Game.build(edit self, card: Size) {
+  require @can_build(card)
+
+  spec builder = old @turn
+  spec hand = (old @hands)[builder]
+  claim @track == old @track + [Placed { builder, piece: hand[card] }]
+  claim @hands[builder] == hand[..card] + hand[card + 1..]
+  claim every seat in 0..seat_count { seat == builder or @hands[seat] == (old @hands)[seat] }
+  claim @tokens == old @tokens and seats.is_next(@tokens, builder, @turn)
+
+  @track.push(Placed { builder: @turn, piece: @hands[@turn].remove(card) })
+  @turn = next_player(@tokens, @turn)
+}
+
+// The player whose turn it is challenges the last builder. The loser gives up a token, and starts
+// the next round if they're still in.
+pub fn Game.challenge(edit self) -> Showdown {
+  require @can_challenge()
+
+  claim result.track == old @track
+  claim marble.is_true_run(result.track.map(placed => placed.piece), result.joints)
+  claim result.challenger == old @turn
+  claim result.builder == result.track[result.track.size - 1].builder
+  claim result.loser
+    == if result.joints.size > result.track.size { result.challenger } else { result.builder }
+  claim every seat in 0..seat_count {
+    @tokens[seat] == (old @tokens)[seat] - if seat == result.loser { 1 } else { 0 }
+  }
+
+  claim if @tokens[result.loser] > 0 {
+    @turn == result.loser
+  } else {
+    seats.is_next(@tokens, result.loser, @turn)
+  }
+
+  claim @track.is_empty()
+
+  track = replace(edit @track, [])
+  joints = marble.run(track.map(placed => placed.piece))
+  (builder, challenger) = (track[track.size - 1].builder, @turn)
+  loser = if joints.size > track.size { challenger } else { builder }
+
+  @tokens[loser] -= 1
+  @turn = if @tokens[loser] > 0 { loser } else { next_player(@tokens, loser) }
+  @hands = deal(edit @rng, @tokens)
+  Showdown { track, joints, builder, challenger, loser }
+}
