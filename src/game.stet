@@ -4,6 +4,7 @@ import ./deck
 import ./marble
 import ./piece { Energy, Piece }
 import ./seats { Seat, Tokens, next_player, seat_count, starting_tokens }
+import ./sight { Histories, History, SeenPiece, Sight }
 
 pub const hand_size = 4
 
@@ -14,6 +15,7 @@ type Hands = [List<Piece>; seat_count]
 pub type Game {
   pub readonly tokens: Tokens,
   pub readonly turn: Seat,
+  pub readonly histories: Histories = [History {}; seat_count],
   hands: Hands,
   track: List<Placed>,
   rng: random.Rng,
@@ -63,6 +65,48 @@ fn deal(edit rng: random.Rng, tokens: Tokens) -> Hands {
   hands
 }
 
+// This is the only way to learn about the hands or the track without a challenge.
+pub fn Game.seen_by(self, seat: Seat) -> Sight {
+  claim result.hand == @hands[seat] and result.histories == @histories
+  claim result.track.size == @track.size
+  claim every at in 0..@track.size { shows(result.track[at], @track[at], seat) }
+
+  Sight {
+    hand: @hands[seat],
+    track: @track.map(placed => placed.seen_by(seat)),
+    histories: @histories,
+  }
+}
+
+fn Placed.seen_by(self, seat: Seat) -> SeenPiece {
+  size = if @builder == seat { some(@piece.size) } else { none }
+  SeenPiece { builder: @builder, shape: @piece.shape, size }
+}
+
+spec fn shows(seen: SeenPiece, placed: Placed, seat: Seat) -> Bool {
+  seen.builder == placed.builder
+    and seen.shape == placed.piece.shape
+    and if placed.builder == seat {
+      seen.size == some(placed.piece.size)
+    } else {
+      seen.size is none
+    }
+}
+
+// Changing other players' hands, the sizes of their pieces or the next deal makes no difference to
+// what a player sees.
+pub proof fn nobody_peeks(one: Game, other: Game, seat: Seat) {
+  require one.hands[seat] == other.hands[seat] and one.histories == other.histories
+  require one.track.size == other.track.size
+  require every at in 0..one.track.size {
+    one.track[at].builder == other.track[at].builder
+      and one.track[at].piece.shape == other.track[at].piece.shape
+      and (one.track[at].builder != seat or one.track[at] == other.track[at])
+  }
+
+  claim one.seen_by(seat) == other.seen_by(seat)
+}
+
 pub fn Game.is_over(self) -> Bool { seats.winner(@tokens) is not none }
 
 pub fn Game.can_build(self, card: Size) -> Bool { not @is_over() and card < @hands[@turn].size }
@@ -82,6 +126,7 @@ pub fn Game.build(edit self, card: Size) {
   claim @track == old @track + [Placed { builder, piece: hand[card] }]
   claim @hands[builder] == hand[..card] + hand[card + 1..]
   claim every seat in 0..seat_count { seat == builder or @hands[seat] == (old @hands)[seat] }
+  claim @histories == old @histories
   claim @tokens == old @tokens and seats.is_next(@tokens, builder, @turn)
 
   @track.push(Placed { builder: @turn, piece: @hands[@turn].remove(card) })
@@ -119,5 +164,17 @@ pub fn Game.challenge(edit self) -> Showdown {
   @tokens[loser] -= 1
   @turn = if @tokens[loser] > 0 { loser } else { next_player(@tokens, loser) }
   @hands = deal(edit @rng, @tokens)
-  Showdown { track, joints, builder, challenger, loser }
+  showdown = Showdown { track, joints, builder, challenger, loser }
+  record_bluffs(edit @histories, showdown)
+  showdown
+}
+
+// The pieces beyond the one that stopped the marble were never put to the test, so they don't
+// count.
+fn record_bluffs(edit histories: Histories, showdown: Showdown) {
+  for placed in showdown.track.first_items(showdown.joints.size) {
+    if placed.piece.shape is not :drop { histories[placed.builder].tried += 1 }
+  }
+
+  if showdown.stopper() is some(bluff) { histories[bluff.builder].bluffs += 1 }
 }

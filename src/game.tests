@@ -59,3 +59,22 @@ test "any moves lead to one winner, within eleven rounds" (seed: Int, choices: u
   expect 9 <= rounds <= 11 and game.tokens.count(held => held > 0) == 1
   expect not game.can_build(0) and not game.can_challenge()
 }
+
+test "a player sees every shape, and only their own sizes" {
+  var game = dealt([[hill(4), drop(1)], [loop_of(8), brake(2)], [], []])
+  game.build(0)
+  game.build(0)
+  expect game.seen_by(1).hand == [brake(2)]
+  expect game.seen_by(1).track == [
+    SeenPiece { builder: 0, shape: :hill, size: none },
+    SeenPiece { builder: 1, shape: :loop, size: 8 },
+  ]
+}
+
+test "a bluff is held against the player whose piece stopped the marble" {
+  var game = dealt([[drop(1), loop_of(9)], [hill(2)], [loop_of(7)], [brake(4)]])
+  for _ in 0..5 { game.build(0) }
+  expect game.challenge().loser == 0
+  expect game.histories
+    == [History {}, History { tried: 1 }, History { tried: 1, bluffs: 1 }, History {}]
+}

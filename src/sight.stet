@@ -1,0 +1,14 @@
+// What one player knows while the track is being built.
+import ./piece { Piece, PieceSize, Shape }
+import ./seats { Seat, seat_count }
+
+// A piece on the track. It has a size only in the eyes of its builder.
+pub data SeenPiece { builder: Seat, shape: Shape, size: PieceSize? }
+
+// Of one player's hills, brakes and loops, how many the marble has reached in past rounds, and how
+// many of those stopped it.
+pub data History { tried: Size = 0, bluffs: Size = 0 }
+
+pub type Histories = [History; seat_count]
+
+pub data Sight { hand: List<Piece>, track: List<SeenPiece>, histories: Histories }
