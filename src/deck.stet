@@ -2,10 +2,10 @@
 import ./piece { Piece, PieceSize, Shape }
 
 pub table sizes(shape: Shape) -> List<PieceSize> {
-  :drop  => [1, 2, 2, 3, 3, 4, 4, 5, 5, 6]
-  :hill  => [2, 2, 4, 4, 6, 6, 8]
-  :brake => [1, 1, 2, 2, 3, 3, 4]
-  :loop  => [2, 3, 4, 5, 6, 7, 8, 9]
+  :drop  => [1, 2, 2, 3, 3, 4, 4, 5]
+  :hill  => [2, 4, 4, 6, 6, 8]
+  :brake => [1, 2, 2, 3, 3, 4]
+  :loop  => [2, 3, 4, 4, 5, 5, 6, 7, 8, 9]
 }
 
 pub fn cards() -> List<Piece> {

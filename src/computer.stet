@@ -1,0 +1,57 @@
+// How the computer players choose a move. They're given a Sight and never the Game, so they can't
+// peek.
+import ./odds { chance_to_finish }
+import ./piece { Piece }
+import ./seats { Seat }
+import ./sight { SeenPiece, Sight }
+
+pub type Move = build(Size) | challenge
+
+// A player with more suspicion challenges sooner, and one with more swagger likes large obstacles.
+pub table Temperament | suspicion: F64 | swagger: F64 {
+  careful             | 1.0            | 0.0
+  brash               | 0.9            | 0.03
+  jumpy               | 1.3            | 0.01
+}
+
+// A drop is the only way out of a tight spot, so spending one has a price.
+const price_of_a_drop = 0.1
+
+// Takes whichever move seems less likely to cost a token.
+pub fn choose(seen: Sight, seat: Seat, temperament: Temperament) -> Move {
+  claim if result is :build(card) { card < seen.hand.size }
+  claim if result is :challenge { seen.hand.is_empty() or not seen.track.is_empty() }
+
+  best = seen.hand.find_min_by(card => {
+    risk_of_building(seen, seat, card) - appeal(card, temperament)
+  }) else return :challenge
+
+  // A challenge loses just when the marble finishes.
+  is_safer_to_challenge =
+    chance_to_finish(seen) < temperament.suspicion * risk_of_building(seen, seat, seen.hand[best])
+  if not seen.track.is_empty() and is_safer_to_challenge { :challenge } else { :build(best) }
+}
+
+fn appeal(card: Piece, temperament: Temperament) -> F64 {
+  if card.shape is :drop { -price_of_a_drop } else { temperament.swagger * F64(card.size) }
+}
+
+// Building loses if the marble stops and the next player challenges, which is likelier the worse
+// the track looks from outside. So a bluff is worth making when it looks harmless.
+fn risk_of_building(seen: Sight, seat: Seat, card: Piece) -> F64 {
+  after = after_building(seen, seat, card)
+  chance_of_challenge = 1.0 - chance_to_finish(from_outside(after)).powi(2)
+  (1.0 - chance_to_finish(after)) * chance_of_challenge
+}
+
+fn after_building(seen: Sight, seat: Seat, card: Piece) -> Sight {
+  var after = copy seen
+  after.hand.remove(seen.hand.find(card) else panic("the card came from this hand"))
+  after.track.push(SeenPiece { builder: seat, shape: card.shape, size: card.size })
+  after
+}
+
+fn from_outside(seen: Sight) -> Sight {
+  track = seen.track.map(known => SeenPiece { ..known, size: none })
+  Sight { hand: [], track, histories: seen.histories }
+}

@@ -1,0 +1,54 @@
+// Estimates whether the marble will finish, from what one player can see.
+import ./deck
+import ./marble
+import ./piece { Energy, Piece, Shape }
+import ./sight { History, Sight }
+
+// The chance that the marble is still rolling, for each amount of energy that it might have.
+type Chances = Map<Energy, F64>
+
+// A hidden piece may be any card of its shape that this player hasn't held. Hidden pieces are taken
+// to be independent, which ignores that two of them can't be the same card.
+pub fn chance_to_finish(seen: Sight) -> F64 {
+  var chances: Chances = Map.of_pairs([(marble.launch_energy, 1.0)])
+  for next in seen.track {
+    candidates: List<Piece> = if next.size is some(size) {
+      [Piece { shape: next.shape, size }]
+    } else {
+      unseen_cards(seen, next.shape)
+    }
+
+    chances = roll_over(chances, candidates, bluff_weight(seen.histories[next.builder]))
+  }
+
+  chances.values().sum()
+}
+
+fn unseen_cards(seen: Sight, shape: Shape) -> List<Piece> {
+  var cards = deck.cards().filter(card => card.shape == shape)
+  built = seen.track.filter_map(own => own.size.map(size => Piece { shape: own.shape, size }))
+  for held in seen.hand + built {
+    if cards.find(held) is some(at) { _ = cards.remove(at) }
+  }
+
+  cards
+}
+
+// How likely a player is to build a card that stops the marble, compared with one that doesn't. A
+// stranger gets one half, and the added numbers keep one round from settling a reputation.
+fn bluff_weight(history: History) -> F64 {
+  passed = history.tried - history.bluffs
+  1.5 * F64(history.bluffs + 1) / F64(passed + 3)
+}
+
+// Moves the marble over a piece that's one of the candidates.
+fn roll_over(before: Chances, candidates: [Piece], stopper_weight: F64) -> Chances {
+  var after: Chances = Map()
+  for arriving, chance in before {
+    outcomes = candidates.filter_map(candidate => candidate.pass(arriving))
+    total_weight = F64(outcomes.size) + stopper_weight * F64(candidates.size - outcomes.size)
+    for leaving in outcomes { after.get_or_insert(leaving, 0.0) += chance / total_weight }
+  }
+
+  after
+}
