@@ -65,7 +65,7 @@ fn deal(edit rng: random.Rng, tokens: Tokens) -> Hands {
   hands
 }
 
-// This is the only way to learn about the hands or the track without a challenge.
+// This is the only way to learn a piece's shape or size without a challenge.
 pub fn Game.seen_by(self, seat: Seat) -> Sight {
   claim result.hand == @hands[seat] and result.histories == @histories
   claim result.track.size == @track.size
@@ -106,6 +106,8 @@ pub proof fn nobody_peeks(one: Game, other: Game, seat: Seat) {
 
   claim one.seen_by(seat) == other.seen_by(seat)
 }
+
+pub fn Game.cards_held(self, seat: Seat) -> Size { @hands[seat].size }
 
 pub fn Game.is_over(self) -> Bool { seats.winner(@tokens) is not none }
 

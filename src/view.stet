@@ -1,12 +1,56 @@
-// What the screen shows, and what each key does.
+// What the screen shows, and what each key and timer does.
 import extra/term_ui as ui
-import ./game
-import ./marble
+import ./app { App }
+import ./board
+import ./game { hand_size }
 
-pub fn show() {
-  ui.label("IT'LL NEVER CLEAR THE LOOP")
-  ui.label("The marble starts with {marble.launch_energy} energy.")
-  ui.label("Each player is dealt {game.hand_size} pieces.")
-  if ui.is_pressed(:char('q'), help: "quit") { ui.quit() }
-  ui.key_help()
+// Long enough to read one move before the next is made.
+const thinking_time = 1300ms
+
+// This runs again after every key or timer, so change the state only inside a handler.
+pub fn show(edit state: App) {
+  ui.canvas(height: :fixed(board.rows), (edit frame) => board.draw(edit frame, state))
+  ui.label(" {key_hints(state).join("   ")}")
+
+  handle_keys(edit state)
+  handle_timers(edit state)
+}
+
+fn handle_keys(edit state: App) {
+  for card in 0..hand_size {
+    if ui.is_pressed(:char(Char('1' + u8(card)))) { state.play_human(:build(card)) }
+  }
+
+  if ui.is_pressed(:char('c')) { state.play_human(:challenge) }
+
+  // These are different keys, so that an impatient player can't skip a verdict.
+  if ui.is_pressed(:char(' ')) { state.hurry() }
+  if ui.is_pressed(:enter) { state.start_next_round() }
+
+  if can_start_again(state) and ui.is_pressed(:char('n')) { state.start_new_game() }
+  if ui.is_pressed(:char('q')) { ui.quit() }
+}
+
+fn handle_timers(edit state: App) {
+  // The timer is named after the player, so that each one gets their full time.
+  if state.stage() is :computer_turn and ui.after("thinking {state.game.turn}", thinking_time) {
+    state.hurry()
+  }
+}
+
+// A slip of the finger mustn't throw away a game that the user could still win.
+fn can_start_again(state: App) -> Bool { state.stage() is :game_over or state.is_human_out() }
+
+fn key_hints(state: App) -> List<Text> {
+  var hints = List<Text>()
+  if state.is_allowed(:build(0)) {
+    held = state.game.cards_held(state.game.turn)
+    hints.push(if held == 1 { "[1] build" } else { "[1-{held}] build" })
+  }
+
+  if state.is_allowed(:challenge) { hints.push("[c] challenge") }
+  if state.stage() is :computer_turn { hints.push("[space] hurry") }
+  if state.stage() is :verdict { hints.push("[enter] next round") }
+  if can_start_again(state) { hints.push("[n] new game") }
+  hints + ["[q] quit"]
 }

@@ -1,7 +1,78 @@
 // A Session runs the view with no terminal.
+import random
+import ./players { human }
 
-test "the screen shows the title" {
-  var session = ui.Session.new((80, 24))
-  frame = session.render((edit provider) => with ui.View = edit provider { show() })
-  expect frame.text().contains("NEVER CLEAR THE LOOP")
+type Terminal { state: App, session: ui.Session }
+
+fn start(seed: Int) -> Terminal {
+  var terminal = Terminal { state: App.new(seed), session: ui.Session.new((80, 24)) }
+  _ = terminal.screen()
+  terminal
+}
+
+fn Terminal.screen(edit self) -> Text {
+  @session.render((edit provider) => with ui.View = edit provider { show(edit @state) }).text()
+}
+
+fn Terminal.press(edit self, keys: Str) -> Text {
+  @session.send_keys(keys)
+  @screen()
+}
+
+fn Terminal.wait(edit self, time: Duration) -> Text {
+  @session.advance(time)
+  @screen()
+}
+
+// With this seed, the user opens with a drop 4, and the computers add a hill 6, a brake 3 and a
+// drop 4.
+const quiet_round = 1
+
+test "a card goes from the hand to the track, and the computers follow one at a time" {
+  var terminal = start(quiet_round)
+  expect terminal.screen().contains("[1-4] build   [q] quit")
+  expect terminal.press("1").contains("Ada is thinking")
+  expect terminal.wait(thinking_time).contains("Max is thinking")
+  expect terminal.wait(thinking_time).contains("Zed is thinking")
+  expect terminal.wait(thinking_time).contains("drop 4   hill ?   brake ?  drop ?")
+  expect terminal.wait(1h).contains("[1-3] build   [c] challenge")
+}
+
+test "a challenge shows every size and joint, and waits for the user" {
+  var terminal = start(quiet_round)
+  _ = terminal.press("1   c")
+  screen = terminal.wait(1h)
+  expect screen.contains("energy  6        10       7        4        8")
+  expect screen.contains("drop 4   hill 6   brake 3  drop 4")
+  expect screen.contains("You doubted it, and lose a token.") and screen.contains("You  ◆◆◇")
+  expect terminal.press("\r").contains("Round 2")
+}
+
+test "the last builder pays for a marble that stops" {
+  var terminal = start(quiet_round)
+  screen = terminal.press("3   3   ")
+  expect screen.contains("Ada built last, and loses a token.")
+  expect screen.contains("Your loop needs 6, and the marble has only")
+}
+
+test "keys that aren't a move just now do nothing" {
+  var terminal = start(quiet_round)
+  expect terminal.screen() == terminal.press("c5n \r")
+  expect terminal.press("1") == terminal.press("12c")
+  expect terminal.press("   ") == terminal.press("4")
+}
+
+test "any keys play a game to its end, without showing another player's sizes" (seed: Int) {
+  var terminal = start(seed), rng = random.new(seed)
+  while terminal.state.stage() is not :game_over {
+    screen = terminal.press(["1", "2", "3", "4", "c", " ", " ", "\r"][rng.below(8)])
+    if terminal.state.reveal is none {
+      others = terminal.state.game.seen_by(human).track.count(seen => seen.builder != human)
+      expect screen.lines()[13].count("?") == others
+      expect screen.lines()[12].trim() == "energy  6"
+    }
+  }
+
+  expect terminal.press("\r").contains("the game!")
+  expect terminal.press("n").contains("Round 1\n")
 }

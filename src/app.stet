@@ -1,0 +1,67 @@
+// The state of the interface, and what the user and the passing of time can do to it.
+import ./computer { Move }
+import ./game { Game, Showdown }
+import ./players { human, player }
+
+// After a challenge, the old round stays on the screen until the user moves on to `next`.
+pub data Reveal { showdown: Showdown, next: Game }
+
+pub type App { seed: Int, pub readonly game: Game, pub readonly reveal: Reveal? = none }
+
+pub fn App.new(seed: Int) -> App { App { seed, game: Game.new(seed) } }
+
+pub type Stage = your_turn | computer_turn | verdict | game_over
+
+pub fn App.stage(self) -> Stage {
+  if @reveal is some(shown) {
+    return if shown.next.is_over() { :game_over } else { :verdict }
+  }
+
+  if @game.turn == human { :your_turn } else { :computer_turn }
+}
+
+// The game whose tokens and bluffs are on display.
+pub fn App.scored_game(self) -> read Game {
+  if @reveal is some(shown) { shown.next } else { @game }
+}
+
+pub fn App.is_human_out(self) -> Bool { @scored_game().tokens[human] == 0 }
+
+pub fn App.is_allowed(self, move: Move) -> Bool {
+  @stage() is :your_turn and match move {
+    :build(card) => @game.can_build(card)
+    :challenge => @game.can_challenge()
+  }
+}
+
+// A move that isn't allowed now is ignored, since it's only a stray key.
+pub fn App.play_human(edit self, move: Move) {
+  if @is_allowed(move) { @play(move) }
+}
+
+// Ends whatever wait the user is watching.
+pub fn App.hurry(edit self) {
+  if @stage() is :computer_turn { @play(computer_move(@game)) }
+}
+
+pub fn App.start_next_round(edit self) {
+  if @stage() is :verdict and @reveal.take() is some(shown) { @game = shown.next }
+}
+
+pub fn App.start_new_game(edit self) { self = App.new(@seed +% 1) }
+
+fn computer_move(current: Game) -> Move {
+  temperament = player(current.turn).temperament else panic("it's a computer's turn")
+  computer.choose(current.seen_by(current.turn), current.turn, temperament)
+}
+
+fn App.play(edit self, move: Move) {
+  match move {
+    :build(card) => @game.build(card)
+    :challenge => {
+      var next = copy @game
+      showdown = next.challenge()
+      @reveal = Reveal { showdown, next }
+    }
+  }
+}
