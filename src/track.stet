@@ -1,8 +1,10 @@
 // Draws the track, with the marble's energy under each joint and a label under each piece.
 import extra/tui { Frame, Style }
+import ./dots { Dots, Point, cell_height, cell_width }
 import ./marble
 import ./piece { Energy }
 import ./players { player }
+import ./rails { Rail }
 import ./sight { SeenPiece }
 
 // `joints` has the energy at each joint that the marble has reached so far.
@@ -19,6 +21,11 @@ const right_margin = 3
 
 const widest_piece = 9
 
+// Enough points along one piece to leave no gap between its dots.
+const points_per_piece = 80
+
+const dim = Style { dim: true }
+
 pub fn draw(scene: Scene, columns: Size) -> Frame {
   var frame = Frame.new((columns, builder_row + 1))
 
@@ -26,7 +33,15 @@ pub fn draw(scene: Scene, columns: Size) -> Frame {
   room = columns - left_margin - right_margin
   width = min(room / max(scene.pieces.size, 1), widest_piece)
 
-  frame.put(1, energy_row, "energy", Style { dim: true })
+  laid = rails.lay_out(
+    scene.pieces.map(seen => seen.shape),
+    left_margin * cell_width,
+    width * cell_width,
+    picture_rows * cell_height - 1,
+  )
+  draw_picture(edit frame, scene, laid)
+
+  frame.put(1, energy_row, "energy", dim)
   for at, energy in scene.joints {
     frame.put(left_margin + at * width, energy_row, "{energy}", Style { bold: true })
   }
@@ -36,6 +51,57 @@ pub fn draw(scene: Scene, columns: Size) -> Frame {
   }
 
   frame
+}
+
+fn draw_picture(edit frame: Frame, scene: Scene, laid: [Rail]) {
+  start = rails.first_joint(left_margin * cell_width)
+  joints = laid.map(rail => rail.point(1.0)) + [start]
+  for joint in joints { draw_post(edit frame, joint) }
+
+  var picture = Dots.new()
+  plot_launch_ramp(edit picture, start)
+  for at, rail in laid {
+    plot_rail(edit picture, rail, Style { color: player(scene.pieces[at].builder).color })
+  }
+
+  picture.paint(edit frame)
+
+  draw_marble(edit frame, start)
+}
+
+// A post leads the eye from a joint down to its energy.
+fn draw_post(edit frame: Frame, joint: Point) {
+  (column, top) = joint.cell()
+  for row in top + 1..picture_rows { frame.put(column, row, "┊", dim) }
+}
+
+fn plot_launch_ramp(edit picture: Dots, start: Point) {
+  for back in 0..=28 {
+    distance = F64(back) / 2.0
+    picture.plot(Point { x: start.x - distance, y: start.y - distance.powi(2) / 20.0 }, Style {})
+  }
+}
+
+fn plot_rail(edit picture: Dots, rail: Rail, style: Style) {
+  for step in 0..=points_per_piece {
+    picture.plot(rail.point(F64(step) / F64(points_per_piece)), style)
+  }
+
+  // A brake is a row of bristles.
+  if rail.shape is :brake {
+    for along in [0.25, 0.5, 0.75] {
+      root = rail.point(along)
+      for height in 1..=3 {
+        picture.plot(Point { x: root.x, y: root.y - F64(height) }, style)
+      }
+    }
+  }
+}
+
+// The marble rests on top of the rail.
+fn draw_marble(edit frame: Frame, contact: Point) {
+  (column, row) = Point { x: contact.x, y: max(contact.y - 2.0, 0.0) }.cell()
+  frame.put(column, row, "●", Style { bold: true })
 }
 
 fn draw_labels(edit frame: Frame, seen: SeenPiece, left: Int, width: Int) {

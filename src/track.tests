@@ -1,0 +1,21 @@
+import ./game { hand_size }
+import ./helpers { hidden, own }
+import ./piece { Piece, PieceSize, Shape }
+import ./seats { seat_count }
+
+fn lines_of(scene: Scene) -> List<Text> { draw(scene, 80).text().lines().map(line => copy line) }
+
+test "the picture is the same whatever the sizes are" (cards: List<Piece>, size: PieceSize) {
+  built = cards.first_items(seat_count * hand_size)
+  resized = built.map(card => Piece { ..card, size })
+  expect lines_of(Scene { pieces: built.map(own) })[..picture_rows]
+    == lines_of(Scene { pieces: resized.map(own) })[..picture_rows]
+}
+
+test "every joint and label of a track is in view, up to the longest" {
+  length = each(1..=seat_count * hand_size)
+  joints: List<Energy> = List.filled_by(length + 1, at => 10 + at)
+  lines = lines_of(Scene { pieces: List.filled(length, hidden(each(Shape.all))), joints })
+  expect lines[energy_row].words().list()[1..].join(" ") == joints.map(n => "{n}").join(" ")
+  expect lines[label_row].count("?") == length and lines[builder_row].count("Ada") == length
+}
