@@ -1,28 +1,34 @@
 // The state of the interface, and what the user and the passing of time can do to it.
 import ./computer { Move }
 import ./game { Game, Showdown }
+import ./playback
 import ./players { human, player }
 
 // After a challenge, the old round stays on the screen until the user moves on to `next`.
-pub data Reveal { showdown: Showdown, next: Game }
+pub data Reveal { showdown: Showdown, next: Game, ticks: Size = 0 }
+
+pub fn Reveal.has_ended(self) -> Bool { @ticks >= playback.duration(@showdown) }
 
 pub type App { seed: Int, pub readonly game: Game, pub readonly reveal: Reveal? = none }
 
 pub fn App.new(seed: Int) -> App { App { seed, game: Game.new(seed) } }
 
-pub type Stage = your_turn | computer_turn | verdict | game_over
+pub type Stage = your_turn | computer_turn | rolling | verdict | game_over
 
 pub fn App.stage(self) -> Stage {
-  if @reveal is some(shown) {
-    return if shown.next.is_over() { :game_over } else { :verdict }
+  shown = @reveal else return if @game.turn == human { :your_turn } else { :computer_turn }
+  if not shown.has_ended() {
+    :rolling
+  } else if shown.next.is_over() {
+    :game_over
+  } else {
+    :verdict
   }
-
-  if @game.turn == human { :your_turn } else { :computer_turn }
 }
 
-// The game whose tokens and bluffs are on display.
+// The game whose tokens and bluffs are on display, which mustn't spoil a run that's still going.
 pub fn App.scored_game(self) -> read Game {
-  if @reveal is some(shown) { shown.next } else { @game }
+  if @reveal is some(shown) and shown.has_ended() { shown.next } else { @game }
 }
 
 pub fn App.is_human_out(self) -> Bool { @scored_game().tokens[human] == 0 }
@@ -41,7 +47,12 @@ pub fn App.play_human(edit self, move: Move) {
 
 // Ends whatever wait the user is watching.
 pub fn App.hurry(edit self) {
-  if @stage() is :computer_turn { @play(computer_move(@game)) }
+  if @stage() is :computer_turn { return @play(computer_move(@game)) }
+  if edit @reveal is some(shown) { shown.ticks = playback.duration(shown.showdown) }
+}
+
+pub fn App.tick(edit self) {
+  if edit @reveal is some(shown) and not shown.has_ended() { shown.ticks += 1 }
 }
 
 pub fn App.start_next_round(edit self) {

@@ -3,9 +3,9 @@ import extra/tui { Frame, Style }
 import ./app { App }
 import ./deck
 import ./piece { Piece, Shape }
+import ./playback
 import ./players { human, player }
 import ./seats { Seat, seat_count, starting_tokens }
-import ./sight { SeenPiece }
 import ./track
 import ./words
 
@@ -45,11 +45,16 @@ pub fn draw(edit frame: Frame, state: App) {
 
 fn scene(state: App) -> track.Scene {
   shown = state.reveal else return track.Scene { pieces: state.game.seen_by(human).track }
-  pieces = shown.showdown.track.map(placed => {
-    SeenPiece { builder: placed.builder, shape: placed.piece.shape, size: placed.piece.size }
-  })
+  now = playback.progress(shown.showdown, shown.ticks)
 
-  track.Scene { pieces, joints: shown.showdown.joints }
+  var pieces = state.game.seen_by(human).track
+  for at in 0..now.turned_over { pieces[at].size = shown.showdown.track[at].piece.size }
+  track.Scene {
+    pieces,
+    joints: shown.showdown.joints[..now.joint + 1],
+    along: now.along,
+    has_stopped: shown.has_ended(),
+  }
 }
 
 fn draw_seat(edit frame: Frame, state: App, seat: Seat) {

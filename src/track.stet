@@ -1,5 +1,5 @@
 // Draws the track, with the marble's energy under each joint and a label under each piece.
-import extra/tui { Frame, Style }
+import extra/tui { Color, Frame, Style }
 import ./dots { Dots, Point, cell_height, cell_width }
 import ./marble
 import ./piece { Energy }
@@ -7,8 +7,20 @@ import ./players { player }
 import ./rails { Rail }
 import ./sight { SeenPiece }
 
-// `joints` has the energy at each joint that the marble has reached so far.
-pub data Scene { pieces: List<SeenPiece>, joints: List<Energy> = [marble.launch_energy] }
+pub data Scene {
+  pieces: List<SeenPiece>,
+  // The energy at each joint that the marble has reached so far.
+  joints: List<Energy> = [marble.launch_energy],
+  // How far it is through the piece after the last of those joints, from 0 to 1.
+  along: F64 = 0.0,
+  has_stopped: Bool = false,
+}
+
+fn Scene.is_stopper(self, at: Size) -> Bool { @has_stopped and at == @joints.size - 1 }
+
+fn Scene.color_of(self, at: Size) -> Color {
+  if @is_stopper(at) { :red } else { player(@pieces[at].builder).color }
+}
 
 const picture_rows = 8
 const energy_row = picture_rows
@@ -46,27 +58,27 @@ pub fn draw(scene: Scene, columns: Size) -> Frame {
     frame.put(left_margin + at * width, energy_row, "{energy}", Style { bold: true })
   }
 
-  for at, seen in scene.pieces {
-    draw_labels(edit frame, seen, left_margin + at * width, width)
-  }
+  for at in 0..scene.pieces.size { draw_labels(edit frame, scene, at, width) }
 
   frame
 }
 
 fn draw_picture(edit frame: Frame, scene: Scene, laid: [Rail]) {
   start = rails.first_joint(left_margin * cell_width)
-  joints = laid.map(rail => rail.point(1.0)) + [start]
+  joints = [start] + laid.map(rail => rail.point(1.0))
   for joint in joints { draw_post(edit frame, joint) }
 
   var picture = Dots.new()
   plot_launch_ramp(edit picture, start)
   for at, rail in laid {
-    plot_rail(edit picture, rail, Style { color: player(scene.pieces[at].builder).color })
+    plot_rail(edit picture, rail, Style { color: scene.color_of(at) })
   }
 
   picture.paint(edit frame)
 
-  draw_marble(edit frame, start)
+  passed = scene.joints.size - 1
+  contact = if laid.get(passed) is some(rail) { rail.point(scene.along) } else { joints[passed] }
+  draw_marble(edit frame, contact)
 }
 
 // A post leads the eye from a joint down to its energy.
@@ -104,14 +116,20 @@ fn draw_marble(edit frame: Frame, contact: Point) {
   frame.put(column, row, "●", Style { bold: true })
 }
 
-fn draw_labels(edit frame: Frame, seen: SeenPiece, left: Int, width: Int) {
+fn draw_labels(edit frame: Frame, scene: Scene, at: Size, width: Int) {
+  seen = scene.pieces[at]
   size = if seen.size is some(known) { "{known}" } else { "?" }
   name = seen.shape.name
   label = if width > "brake 1".size { "{name} {size}" } else { "{name[..1].upper_ascii()}{size}" }
   builder = player(seen.builder)
 
-  middle = left + (width + 1) / 2
-  style = Style { color: builder.color, bold: seen.size is not none }
+  middle = left_margin + at * width + (width + 1) / 2
+  style = Style {
+    color: scene.color_of(at),
+    bold: seen.size is not none,
+    reverse: scene.is_stopper(at),
+  }
+
   frame.put(middle - label.size / 2, label_row, label, style)
   frame.put(middle - 1, builder_row, builder.name, Style { color: builder.color, dim: true })
 }

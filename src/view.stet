@@ -3,6 +3,7 @@ import extra/term_ui as ui
 import ./app { App }
 import ./board
 import ./game { hand_size }
+import ./playback
 
 // Long enough to read one move before the next is made.
 const thinking_time = 1300ms
@@ -36,6 +37,8 @@ fn handle_timers(edit state: App) {
   if state.stage() is :computer_turn and ui.after("thinking {state.game.turn}", thinking_time) {
     state.hurry()
   }
+
+  if state.stage() is :rolling and ui.every("playback", playback.tick) { state.tick() }
 }
 
 // A slip of the finger mustn't throw away a game that the user could still win.
@@ -49,7 +52,7 @@ fn key_hints(state: App) -> List<Text> {
   }
 
   if state.is_allowed(:challenge) { hints.push("[c] challenge") }
-  if state.stage() is :computer_turn { hints.push("[space] hurry") }
+  if state.stage() is :computer_turn | :rolling { hints.push("[space] hurry") }
   if state.stage() is :verdict { hints.push("[enter] next round") }
   if can_start_again(state) { hints.push("[n] new game") }
   hints + ["[q] quit"]

@@ -40,12 +40,27 @@ test "a card goes from the hand to the track, and the computers follow one at a 
 
 test "a challenge shows every size and joint, and waits for the user" {
   var terminal = start(quiet_round)
-  _ = terminal.press("1   c")
+  _ = terminal.press("1   c ")
   screen = terminal.wait(1h)
   expect screen.contains("energy  6        10       7        4        8")
   expect screen.contains("drop 4   hill 6   brake 3  drop 4")
   expect screen.contains("You doubted it, and lose a token.") and screen.contains("You  ◆◆◇")
   expect terminal.press("\r").contains("Round 2")
+}
+
+test "the marble's run plays by itself, and the score waits for it" {
+  var terminal = start(quiet_round), energies = List<Text>()
+  var screen = terminal.press("1   c")
+  expect screen.contains("You challenge Zed.") and screen.contains("hill ?")
+  while terminal.state.stage() is :rolling {
+    expect not screen.contains("◇") and terminal.press("\rn") == screen
+    screen = terminal.wait(playback.tick)
+    energies.push(screen.lines()[12].words().list()[1..].join(" "))
+  }
+
+  energies.dedup()
+  expect energies == ["6", "6 10", "6 10 7", "6 10 7 4", "6 10 7 4 8"]
+  expect screen.contains("You  ◆◆◇")
 }
 
 test "the last builder pays for a marble that stops" {

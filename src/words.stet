@@ -8,7 +8,12 @@ import ./sight { Sight }
 
 // Returns what has just happened, and what follows from it.
 pub fn commentary(state: App) -> (Text, Text) {
-  if state.reveal is some(shown) { return (outcome(shown.showdown), penalty(shown)) }
+  if state.reveal is some(shown) {
+    showdown = shown.showdown
+    if shown.has_ended() { return (outcome(showdown), penalty(shown)) }
+    return (accusation(showdown), taunt(showdown))
+  }
+
   seen = state.game.seen_by(human)
   (last_move(seen), prompt(seen, state.game.turn))
 }
@@ -41,6 +46,17 @@ fn prompt(seen: Sight, turn: Seat) -> Text {
   }
 
   "Your turn. Build a piece, or challenge {rival}."
+}
+
+fn accusation(showdown: Showdown) -> Text {
+  accused = if showdown.builder == human { "you" } else { player(showdown.builder).name }
+  "{does(showdown.challenger, "challenge")} {accused}."
+}
+
+// This goes by shapes alone, so that it doesn't give the result away.
+fn taunt(showdown: Showdown) -> Text {
+  has_loop = showdown.track.any(placed => placed.piece.shape is :loop)
+  if has_loop { "\"It'll never clear the loop!\"" } else { "\"It'll never make it!\"" }
 }
 
 fn outcome(showdown: Showdown) -> Text {
