@@ -9,7 +9,12 @@ pub data Reveal { showdown: Showdown, next: Game, ticks: Size = 0 }
 
 pub fn Reveal.has_ended(self) -> Bool { @ticks >= playback.duration(@showdown) }
 
-pub type App { seed: Int, pub readonly game: Game, pub readonly reveal: Reveal? = none }
+pub type App {
+  seed: Int,
+  pub readonly game: Game,
+  pub readonly reveal: Reveal? = none,
+  pub is_reading_rules: Bool = true,
+}
 
 pub fn App.new(seed: Int) -> App { App { seed, game: Game.new(seed) } }
 
@@ -59,7 +64,9 @@ pub fn App.start_next_round(edit self) {
   if @stage() is :verdict and @reveal.take() is some(shown) { @game = shown.next }
 }
 
-pub fn App.start_new_game(edit self) { self = App.new(@seed +% 1) }
+pub fn App.start_new_game(edit self) {
+  self = App { ..App.new(@seed +% 1), is_reading_rules: false }
+}
 
 fn computer_move(current: Game) -> Move {
   temperament = player(current.turn).temperament else panic("it's a computer's turn")

@@ -1,15 +1,45 @@
 // What the screen shows, and what each key and timer does.
 import extra/term_ui as ui
+import extra/tui { Key }
 import ./app { App }
 import ./board
 import ./game { hand_size }
+import ./help
 import ./playback
+
+// The board, and a line for the keys.
+const screen_rows = board.rows + 1
 
 // Long enough to read one move before the next is made.
 const thinking_time = 1300ms
 
 // This runs again after every key or timer, so change the state only inside a handler.
 pub fn show(edit state: App) {
+  // The game is paused whenever it's out of sight, since its keys and timers aren't listened for.
+  ui.with_size((columns, rows) => {
+    if columns < board.columns or rows < screen_rows { return ask_for_room() }
+    padding = ((columns - board.columns) / 2, (rows - screen_rows) / 2)
+    ui.column(padding: padding, () => {
+      if state.is_reading_rules { show_rules(edit state) } else { show_game(edit state) }
+    })
+  })
+
+  if ui.is_pressed(:char('q')) { ui.quit() }
+}
+
+fn ask_for_room() {
+  ui.text("Please make the terminal at least {board.columns} by {screen_rows}, or press q to quit.")
+}
+
+fn show_rules(edit state: App) {
+  ui.canvas(height: :fixed(board.rows), help.draw)
+  ui.label(" [enter] play   [q] quit")
+
+  closing_keys: List<Key> = [:enter, :escape, :char(' '), :char('?')]
+  if closing_keys.any(key => ui.is_pressed(key)) { state.is_reading_rules = false }
+}
+
+fn show_game(edit state: App) {
   ui.canvas(height: :fixed(board.rows), (edit frame) => board.draw(edit frame, state))
   ui.label(" {key_hints(state).join("   ")}")
 
@@ -29,7 +59,7 @@ fn handle_keys(edit state: App) {
   if ui.is_pressed(:enter) { state.start_next_round() }
 
   if can_start_again(state) and ui.is_pressed(:char('n')) { state.start_new_game() }
-  if ui.is_pressed(:char('q')) { ui.quit() }
+  if ui.is_pressed(:char('?')) { state.is_reading_rules = true }
 }
 
 fn handle_timers(edit state: App) {
@@ -55,5 +85,5 @@ fn key_hints(state: App) -> List<Text> {
   if state.stage() is :computer_turn | :rolling { hints.push("[space] hurry") }
   if state.stage() is :verdict { hints.push("[enter] next round") }
   if can_start_again(state) { hints.push("[n] new game") }
-  hints + ["[q] quit"]
+  hints + ["[?] rules", "[q] quit"]
 }

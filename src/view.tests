@@ -6,7 +6,7 @@ type Terminal { state: App, session: ui.Session }
 
 fn start(seed: Int) -> Terminal {
   var terminal = Terminal { state: App.new(seed), session: ui.Session.new((80, 24)) }
-  _ = terminal.screen()
+  _ = terminal.press("\r")
   terminal
 }
 
@@ -30,7 +30,7 @@ const quiet_round = 1
 
 test "a card goes from the hand to the track, and the computers follow one at a time" {
   var terminal = start(quiet_round)
-  expect terminal.screen().contains("[1-4] build   [q] quit")
+  expect terminal.screen().contains("[1-4] build   [?] rules   [q] quit")
   expect terminal.press("1").contains("Ada is thinking")
   expect terminal.wait(thinking_time).contains("Max is thinking")
   expect terminal.wait(thinking_time).contains("Zed is thinking")
@@ -90,4 +90,32 @@ test "any keys play a game to its end, without showing another player's sizes" (
 
   expect terminal.press("\r").contains("the game!")
   expect terminal.press("n").contains("Round 1\n")
+}
+
+test "the rules come first, and reading them again pauses the game" {
+  expect App.new(0).is_reading_rules
+  var terminal = start(quiet_round)
+  before = terminal.press("1")
+  expect terminal.press("?").contains("needs its size, and takes just 1")
+  _ = terminal.wait(1h)
+  expect terminal.press("?") == before
+}
+
+test "a terminal that's too small pauses the game" {
+  var terminal = start(quiet_round)
+  before = terminal.press("1")
+  terminal.session.resize(each((79, 24), (80, 23)))
+  expect terminal.screen().contains("at least 80 by 24")
+  _ = terminal.wait(1h)
+  _ = terminal.press("   c")
+  terminal.session.resize((80, 24))
+  expect terminal.screen() == before
+}
+
+test "q quits on a screen of any size" (columns: u8, rows: u8, opens_rules: Bool) {
+  var terminal = start(quiet_round)
+  if opens_rules { _ = terminal.press("?") }
+  terminal.session.resize((Int(columns), Int(rows)))
+  _ = terminal.press("q")
+  expect terminal.session.has_quit()
 }
