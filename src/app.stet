@@ -15,6 +15,8 @@ pub type App {
   pub readonly reveal: Reveal? = none,
   pub is_reading_rules: Bool = true,
 }
+  // The last round stays on the screen, so a finished game is only ever a Reveal's `next`.
+  claim not @game.is_over()
 
 pub fn App.new(seed: Int) -> App { App { seed, game: Game.new(seed) } }
 
@@ -38,10 +40,12 @@ pub fn App.scored_game(self) -> read Game {
 
 pub fn App.is_human_out(self) -> Bool { @scored_game().tokens[human] == 0 }
 
-pub fn App.is_allowed(self, move: Move) -> Bool {
-  @stage() is :your_turn and match move {
-    :build(card) => @game.can_build(card)
-    :challenge => @game.can_challenge()
+pub fn App.is_allowed(self, move: Move) -> Bool { @stage() is :your_turn and is_legal(@game, move) }
+
+fn is_legal(current: Game, move: Move) -> Bool {
+  match move {
+    :build(card) => current.can_build(card)
+    :challenge => current.can_challenge()
   }
 }
 
@@ -69,11 +73,15 @@ pub fn App.start_new_game(edit self) {
 }
 
 fn computer_move(current: Game) -> Move {
+  claim if not current.is_over() { is_legal(current, result) }
+
   temperament = player(current.turn).temperament else panic("it's a computer's turn")
   computer.choose(current.seen_by(current.turn), current.turn, temperament)
 }
 
 fn App.play(edit self, move: Move) {
+  proved require is_legal(@game, move)
+
   match move {
     :build(card) => @game.build(card)
     :challenge => {

@@ -121,7 +121,7 @@ pub proof fn there_is_always_a_move(game: Game) {
 
 // The player whose turn it is adds the card at this position in their hand to the track.
 pub fn Game.build(edit self, card: Size) {
-  require @can_build(card)
+  proved require @can_build(card)
 
   spec builder = old @turn
   spec hand = (old @hands)[builder]
@@ -138,7 +138,7 @@ pub fn Game.build(edit self, card: Size) {
 // The player whose turn it is challenges the last builder. The loser gives up a token, and starts
 // the next round if they're still in.
 pub fn Game.challenge(edit self) -> Showdown {
-  require @can_challenge()
+  proved require @can_challenge()
 
   claim result.track == old @track
   claim marble.is_true_run(result.track.map(placed => placed.piece), result.joints)

@@ -7,7 +7,7 @@ pub data SeenPiece { builder: Seat, shape: Shape, size: PieceSize? }
 
 // Of one player's hills, brakes and loops, how many the marble has reached in past rounds, and how
 // many of those stopped it.
-pub data History { tried: Size = 0, bluffs: Size = 0 }
+pub data History { tried: Size = 0, bluffs: Size = 0 } where bluffs <= tried
 
 pub type Histories = [History; seat_count]
 
