@@ -21,3 +21,17 @@
    the same piece when it's turned over.
 5. **The game never gets stuck.** Turns go round the players who still have tokens, whoever has
    the turn has a move, and the game ends with one winner.
+
+## Other rules
+- You start the first round. The loser starts each later one, or the next player if the loser is
+  out.
+- Hands aren't refilled during a round, so a player with no cards has to challenge. An empty track
+  can't be challenged.
+- Every round is dealt from the whole deck, shuffled again.
+- A marble with no energy left still rolls on to the next piece, or finishes.
+- The last builder pays even if an earlier player's piece stopped the marble, but the bluff goes on
+  that earlier player's record. Pieces that the marble never reached aren't counted.
+- Once you're out, the computers play on, and you see no sizes until each challenge.
+- The game is paused while the rules are open or the terminal is too small.
+- On a track of nine pieces or more, a label is an initial and a size, such as `L7` for a loop.
+- A new game takes the next seed, and forgets past bluffs. Nothing is saved, and q doesn't ask first.

@@ -1,17 +1,18 @@
 // Types into the built program, PROGRAM, on a terminal of its own, and checks what it draws.
 //
-// Keep this to starting, a key or two and quitting. Test whole screens with a ui.Session.
+// It plays one round at the game's real pace. Whole games are in src/view.tests.
 import exec
 import net
 import settings
 import tasks
 import extra/tui
 
-// Plays the program's output on `screen`, which is a terminal emulator, until that shows `text`.
-fn wait_for(terminal: net.Conn, edit screen: tui.Pane, text: Str) {
-  while not screen.frame(0).text().contains(text) {
+// Plays the program's output on `screen`, which is a terminal emulator, until that shows one of
+// `texts`.
+fn wait_for(terminal: net.Conn, edit screen: tui.Pane, texts: [Str]) {
+  while not texts.any(text => screen.frame(0).text().contains(text)) {
     output = tasks.limit_waits(10s, () => terminal.next()) catch _ { none }
-    _ = screen.push(output else panic("it didn't show {text}, but {screen.frame(0).text()}"))
+    _ = screen.push(output else panic("it didn't show {texts}, but {screen.frame(0).text()}"))
   }
 }
 
@@ -25,11 +26,18 @@ fn main() {
     input_permit: exec.any_input(),
   }
 
-  // To pass arguments, write "{program} ARG" in place of `program`.
   :started(child) = exec.start(program, options) else panic("it didn't start")
   terminal = Exec.stream(child, :input) else panic("it has no terminal")
   var screen = tui.Pane.new(80, 24, 0)
-  wait_for(terminal, edit screen, "NEVER CLEAR THE LOOP")
+  wait_for(terminal, edit screen, ["[enter] play"])
+  terminal.add("\r1".bytes)
+
+  // The deal is random, so a computer may challenge first. The c then does nothing.
+  wait_for(terminal, edit screen, ["[c] challenge", " challenges "])
+  terminal.add("c".bytes)
+  wait_for(terminal, edit screen, ["[enter] next round"])
+  terminal.add("\r".bytes)
+  wait_for(terminal, edit screen, ["Round 2"])
   terminal.add("q".bytes)
 
   // Read to the end, since it can't end while the terminal's buffer is full.
