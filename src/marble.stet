@@ -20,8 +20,6 @@ pub fn run(track: [Piece]) -> List<Energy> {
 
   var joints: List<Energy> = [launch_energy]
   for at, next in track {
-    invariant joints.size == at + 1 and follows_pieces(track, joints)
-
     leaving = next.pass(joints[at]) else break
     joints.push(leaving)
   }

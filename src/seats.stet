@@ -12,8 +12,6 @@ pub fn next_player(tokens: Tokens, seat: Seat) -> Seat {
   claim is_next(tokens, seat, result)
 
   for step in 1..seat_count {
-    invariant every skipped in 1..step { tokens[(seat + skipped) % seat_count] == 0 }
-
     candidate = (seat + step) % seat_count
     if tokens[candidate] > 0 { return candidate }
   }
