@@ -18,7 +18,7 @@ pub table Temperament | suspicion: F64 | swagger: F64 {
 const price_of_a_drop = 0.1
 
 // Takes whichever move seems less likely to cost a token.
-pub fn choose(seen: Sight, seat: Seat, temperament: Temperament) -> Move {
+pub fn choose(seen: Sight, seat: Seat, temperament: Temperament) -> Move uses nothing {
   claim if result is :build(card) { card < seen.hand.size }
   claim if result is :challenge { seen.hand.is_empty() or not seen.track.is_empty() }
 
