@@ -1,6 +1,7 @@
 // A Session runs the view with no terminal.
 import random
 import ./players { human }
+import ./referee { Referee }
 
 type Terminal { state: App, session: ui.Session }
 
@@ -90,6 +91,69 @@ test "any keys play a game to its end, without showing another player's sizes" (
 
   expect terminal.press("\r").contains("the game!")
   expect terminal.press("n").contains("Round 1\n")
+}
+
+// Leaves out the picture of the track, the cards' borders and the spacing.
+fn wording(screen: Str) -> List<Text> {
+  screen.lines().filter_map(line => {
+    var row = ""
+    for char in line.chars {
+      is_drawing = char is '⠁'..='⣿' | '┊' | '●' | '╭' | '─' | '╮' | '│' | '╰' | '╯'
+      row.push_char(if is_drawing { ' ' } else { char })
+    }
+
+    if row.is_blank() { none } else { row.words().list().join(" ") }
+  })
+}
+
+type Table { terminal: Terminal, referee: Referee, transcript: Text = "" }
+
+fn sit_down(seed: Int) -> Table { Table { terminal: start(seed), referee: Referee.new(seed) } }
+
+// The referee knows every size, and works out for itself what each computer may see. So a leak to
+// the screen changes the wording, and a leak to a computer changes the play.
+fn Table.press(edit self, key: Str) {
+  @referee.press(key)
+  screen = @terminal.press(key)
+  expect wording(screen) == @referee.screen()
+  @transcript.add(screen)
+}
+
+const random_keys: List<Text> = ["1", "2", "3", "4", "5", "c", " ", " ", " ", " ", "\r"]
+
+fn play_at_random(seed: Int) {
+  var table = sit_down(seed), rng = random.new(seed)
+  while not table.referee.is_over() { table.press(random_keys[rng.below(random_keys.size)]) }
+
+  // A finished game stays on the screen until the user asks for another.
+  for key in ["1", "c", " ", "\r", "n"] { table.press(key) }
+}
+
+test "every word on the screen agrees with a referee, whatever is pressed" (seed: Int) {
+  play_at_random(seed)
+}
+
+test "the referee agrees when the user's last token goes with no cards in hand" {
+  play_at_random(39)
+}
+
+test "the referee agrees on the screens that random keys seldom reach" {
+  var table = sit_down(12)
+  while not table.referee.is_over() { table.press(table.referee.advice()) }
+  for rare in ["You win the game!", "no pieces left", "L? ", "with 0 to spare", "has only 0"] {
+    expect table.transcript.contains(rare)
+  }
+}
+
+test "n does nothing until the user is out, and then deals from the next seed" {
+  seed = each(1, Int.max_value())
+  var table = sit_down(seed)
+  while not table.referee.can_start_again() {
+    for key in ["n", "\r", "c", "1", " "] { table.press(key) }
+  }
+
+  expect not table.referee.is_over()
+  expect table.terminal.press("n") == start(seed +% 1).screen()
 }
 
 test "the rules come first, and reading them again pauses the game" {

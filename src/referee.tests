@@ -1,0 +1,263 @@
+// A plain second version of the game, which says what the screen should read. It's written from
+// SPEC.md, NOTES.md and README.md, and borrows only the deals and the computers' way of choosing.
+// Don't share any more with the real code, or one slip would change both.
+import ./computer { Move, Temperament }
+import ./game { Game, Placed }
+import ./piece { Piece }
+import ./sight { History, SeenPiece, Sight }
+
+const names: List<Text> = ["You", "Ada", "Max", "Zed"]
+const temperaments: List<Temperament> = [:careful, :brash, :jumpy]
+
+pub type Phase = building | rolling | settled
+
+pub type Referee {
+  seed: Int,
+  // This follows the moves, so that it deals the same cards as the real game.
+  dealer: Game,
+  hands: List<List<Piece>>,
+  track: List<Placed> = [],
+  tokens: List<Int> = [3, 3, 3, 3],
+  histories: [History; 4] = [History {}; 4],
+  turn: Int = 0,
+  round: Int = 1,
+  // The user was out when this round began.
+  is_watching: Bool = false,
+  pub readonly phase: Phase = :building,
+}
+
+pub fn Referee.new(seed: Int) -> Referee {
+  dealer = Game.new(seed)
+  Referee { seed, hands: hands_of(dealer), dealer }
+}
+
+fn hands_of(dealer: Game) -> List<List<Piece>> {
+  List.filled_by(4, seat => dealer.seen_by(seat).hand)
+}
+
+pub fn Referee.is_over(self) -> Bool { @tokens.count(held => held > 0) == 1 }
+
+fn Referee.is_your_turn(self) -> Bool { @phase is :building and @turn == 0 }
+
+pub fn Referee.can_start_again(self) -> Bool { @is_over() or @tokens[0] == 0 }
+
+pub fn Referee.press(edit self, key: Str) {
+  if key.to_int() is some(number) {
+    if @is_your_turn() and 1 <= number <= @hands[0].size { @play(:build(number - 1)) }
+  } else if key == "c" {
+    if @is_your_turn() and not @track.is_empty() { @play(:challenge) }
+  } else if key == " " {
+    if @phase is :rolling {
+      @settle()
+    } else if @phase is :building and @turn != 0 {
+      @play(computer.choose(@sight_of(@turn), @turn, temperaments[@turn - 1]))
+    }
+  } else if key == "\r" {
+    if @phase is :settled and not @is_over() { @start_round() }
+  } else if key == "n" and @can_start_again() {
+    self = Referee.new(@seed +% 1)
+  }
+}
+
+// The key that moves the game on, for a user who plays as Max does.
+pub fn Referee.advice(self) -> Text {
+  if not @is_your_turn() {
+    return if @phase is :settled { "\r" } else { " " }
+  }
+
+  match computer.choose(@sight_of(0), 0, :brash) {
+    :build(card) => "{card + 1}"
+    :challenge => "c"
+  }
+}
+
+fn Referee.sight_of(self, seat: Int) -> Sight {
+  track = @track.map(placed => SeenPiece {
+    builder: placed.builder,
+    shape: placed.piece.shape,
+    size: if placed.builder == seat { some(placed.piece.size) } else { none },
+  })
+
+  Sight { hand: @hands[seat], track, histories: @histories }
+}
+
+fn Referee.play(edit self, move: Move) {
+  match move {
+    :build(card) => {
+      @dealer.build(card)
+      @track.push(Placed { builder: @turn, piece: @hands[@turn].remove(card) })
+      @turn = @first_player_from(@turn + 1)
+    }
+    :challenge => {
+      _ = @dealer.challenge()
+      @phase = :rolling
+    }
+  }
+}
+
+fn Referee.first_player_from(self, seat: Int) -> Int {
+  if @tokens[seat % 4] > 0 { seat % 4 } else { @first_player_from(seat + 1) }
+}
+
+fn Referee.settle(edit self) {
+  passed = @energies().size - 1
+  for at, placed in copy @track {
+    if at <= passed and placed.piece.shape is not :drop { @histories[placed.builder].tried += 1 }
+    if at == passed { @histories[placed.builder].bluffs += 1 }
+  }
+
+  @tokens[@loser()] -= 1
+  @phase = :settled
+}
+
+fn Referee.start_round(edit self) {
+  @turn = @first_player_from(@loser())
+  @hands = hands_of(@dealer)
+  @track = []
+  @round += 1
+  @is_watching = @tokens[0] == 0
+  @phase = :building
+}
+
+fn Referee.energies(self) -> List<Int> {
+  var energy = 6, energies: List<Int> = [6]
+  for placed in @track {
+    if placed.piece.shape is :drop {
+      energy += placed.piece.size
+    } else if energy >= placed.piece.size {
+      energy -= cost(placed.piece)
+    } else {
+      break
+    }
+
+    energies.push(energy)
+  }
+
+  energies
+}
+
+fn cost(obstacle: Piece) -> Int {
+  match obstacle.shape {
+    :hill => obstacle.size / 2
+    :brake => obstacle.size
+    :loop => 1
+    :drop => panic("a drop isn't an obstacle")
+  }
+}
+
+fn Referee.last_builder(self) -> Int { @track[@track.size - 1].builder }
+
+fn Referee.loser(self) -> Int {
+  if @energies().size == @track.size + 1 { @turn } else { @last_builder() }
+}
+
+// Every row of the screen that has words or numbers, with one space between words. While the marble
+// is rolling, this is the screen at the moment of the challenge.
+pub fn Referee.screen(self) -> List<Text> {
+  is_settled = @phase is :settled
+  @screen_showing(
+    if is_settled { @track.size } else { 0 },
+    if is_settled { @energies().size } else { 1 },
+  )
+}
+
+fn Referee.screen_showing(self, turned_over: Int, joints: Int) -> List<Text> {
+  var labels = List<Text>()
+  for at, placed in @track {
+    size = if at < turned_over or placed.builder == 0 { "{placed.piece.size}" } else { "?" }
+    name = placed.piece.shape.name
+    labels.push(if @track.size < 9 { "{name} {size}" } else { "{name[..1].upper_ascii()}{size}" })
+  }
+
+  rows: List<Text> = [
+    "IT'LL NEVER CLEAR THE LOOP Round {@round}",
+    List.filled_by(4, seat => @seat(seat)).join(" "),
+    @histories.map(past => "bluffed {past.bluffs} of {past.tried}").join(" "),
+    "energy {@energies()[..joints].map(energy => "{energy}").join(" ")}",
+    labels.join(" "),
+    @track.map(placed => names[placed.builder]).join(" "),
+    @news(),
+    @consequence(),
+    "Sizes: drops 1-5, hills 2-8, brakes 1-4, loops 2-9",
+  ]
+  (rows + @hand() + [@keys()]).filter(row => not row.is_empty())
+}
+
+fn Referee.seat(self, seat: Int) -> Text {
+  tokens = ["out", "◆◇◇", "◆◆◇", "◆◆◆"][@tokens[seat]]
+  cards = if @hands[seat].size == 1 { "1 card" } else { "{@hands[seat].size} cards" }
+  if @tokens[seat] == 0 { "{names[seat]} out" } else { "{names[seat]} {tokens} {cards}" }
+}
+
+fn says(seat: Int, verb: Str) -> Text {
+  if seat == 0 { "You {verb}" } else { "{names[seat]} {verb}s" }
+}
+
+fn Referee.news(self) -> Text {
+  last = @track.last() else return "A new track, and new hands all round."
+  match @phase {
+    :building => "{says(last.builder, "add")} a {last.piece.shape.name}: \"It'll make it.\""
+    :rolling => "{says(@turn, "challenge")} {["you", "Ada", "Max", "Zed"][last.builder]}."
+    :settled => {
+      passed = @energies().size - 1
+      energy = @energies()[passed]
+      stopper = @track.get(passed) else return "The marble makes it, with {energy} to spare!"
+      name = "{["Your", "Ada's", "Max's", "Zed's"][stopper.builder]} {stopper.piece.shape.name}"
+      "{name} needs {stopper.piece.size}, and the marble has only {energy}!"
+    }
+  }
+}
+
+fn Referee.consequence(self) -> Text {
+  match @phase {
+    :building if @turn != 0 => "{names[@turn]} is thinking..."
+    :building if @track.is_empty() => "Your turn. Build the first piece."
+    :building if @hands[0].is_empty() => {
+      "You have no pieces left, so you must challenge {names[@last_builder()]}."
+    }
+    :building => "Your turn. Build a piece, or challenge {names[@last_builder()]}."
+    :rolling if @track.any(placed => placed.piece.shape is :loop) => {
+      `"It'll never clear the loop!"`
+    }
+    :rolling => `"It'll never make it!"`
+    :settled if @is_over() => "{@penalty()} {says(@first_player_from(0), "win")} the game!"
+    :settled => @penalty()
+  }
+}
+
+fn Referee.penalty(self) -> Text {
+  loser = @loser()
+  mistake = if loser == @turn { "doubted it" } else { "built last" }
+  (verb, whose) = if loser == 0 { ("lose", "your") } else { ("loses", "their") }
+  loss = if @tokens[loser] == 0 { "{whose} last token" } else { "a token" }
+  "{names[loser]} {mistake}, and {verb} {loss}."
+}
+
+fn Referee.hand(self) -> List<Text> {
+  cards = @hands[0]
+  if @is_watching { return ["You're out, and watching."] }
+  [
+    List.filled_by(cards.size, at => "[{at + 1}]").join(" "),
+    cards.map(card => "{card.shape.name} {card.size}").join(" "),
+    cards.map(small_print).join(" "),
+  ]
+}
+
+fn small_print(card: Piece) -> Text {
+  if card.shape is :drop { "gives {card.size}" } else { "needs {card.size}, takes {cost(card)}" }
+}
+
+fn Referee.keys(self) -> Text {
+  var keys = ""
+  if @is_your_turn() {
+    keys.add(["", "[1] build ", "[1-2] build ", "[1-3] build ", "[1-4] build "][@hands[0].size])
+    if not @track.is_empty() { keys.add("[c] challenge ") }
+  } else if @phase is not :settled {
+    keys.add("[space] hurry ")
+  } else if not @is_over() {
+    keys.add("[enter] next round ")
+  }
+
+  if @can_start_again() { keys.add("[n] new game ") }
+  keys + "[?] rules [q] quit"
+}
