@@ -161,6 +161,19 @@ pub fn Referee.screen(self) -> List<Text> {
   )
 }
 
+// The screens between a challenge and its verdict. Only the labels and the energies change, so
+// nothing else can spoil the result.
+pub fn Referee.screens_of_run(self) -> List<Text> {
+  var screens = List<Text>()
+  for turned_over in 0..=@track.size { screens.push(@screen_showing(turned_over, 1).join("\n")) }
+  for joints in 1..=min(@energies().size, @track.size) {
+    screens.push(@screen_showing(@track.size, joints).join("\n"))
+  }
+
+  screens.dedup()
+  screens
+}
+
 fn Referee.screen_showing(self, turned_over: Int, joints: Int) -> List<Text> {
   var labels = List<Text>()
   for at, placed in @track {

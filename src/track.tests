@@ -5,11 +5,14 @@ import ./seats { seat_count }
 
 fn lines_of(scene: Scene) -> List<Text> { draw(scene, 80).text().lines().map(line => copy line) }
 
-test "the picture is the same whatever the sizes are" (cards: List<Piece>, size: PieceSize) {
+test "the picture and its colors are the same whatever the sizes are" (
+  cards: List<Piece>,
+  size: PieceSize,
+) {
   built = cards.first_items(seat_count * hand_size)
   resized = built.map(card => Piece { ..card, size })
-  expect lines_of(Scene { pieces: built.map(own) })[..picture_rows]
-    == lines_of(Scene { pieces: resized.map(own) })[..picture_rows]
+  expect draw(Scene { pieces: built.map(own) }, 80).runs()[..picture_rows]
+    == draw(Scene { pieces: resized.map(own) }, 80).runs()[..picture_rows]
 }
 
 test "every joint and label of a track is in view, up to the longest" {
@@ -18,4 +21,14 @@ test "every joint and label of a track is in view, up to the longest" {
   lines = lines_of(Scene { pieces: List.filled(length, hidden(each(Shape.all))), joints })
   expect lines[energy_row].words().list()[1..].join(" ") == joints.map(n => "{n}").join(" ")
   expect lines[label_row].count("?") == length and lines[builder_row].count("Ada") == length
+}
+
+fn column_of(line: Str, mark: Char) -> Int? { line.char_list().find(mark) }
+
+test "the marble rests over the last energy that's shown" {
+  pieces = [hidden(:drop), hidden(:hill), hidden(:brake), hidden(:loop)]
+  joints: List<Energy> = List.filled_by(each(1..=5), at => at + 1)
+  lines = lines_of(Scene { pieces, joints, has_stopped: true })
+  last = column_of(lines[energy_row], Char('0' + u8(joints.size))) else panic("it isn't shown")
+  expect lines.filter_map(line => column_of(line, '●')) == [last]
 }

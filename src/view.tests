@@ -1,5 +1,6 @@
 // A Session runs the view with no terminal.
 import random
+import extra/tui { Frame }
 import ./players { human }
 import ./referee { Referee }
 
@@ -11,9 +12,11 @@ fn start(seed: Int) -> Terminal {
   terminal
 }
 
-fn Terminal.screen(edit self) -> Text {
-  @session.render((edit provider) => with ui.View = edit provider { show(edit @state) }).text()
+fn Terminal.frame(edit self) -> Frame {
+  @session.render((edit provider) => with ui.View = edit provider { show(edit @state) })
 }
+
+fn Terminal.screen(edit self) -> Text { @frame().text() }
 
 fn Terminal.press(edit self, keys: Str) -> Text {
   @session.send_keys(keys)
@@ -154,6 +157,73 @@ test "n does nothing until the user is out, and then deals from the next seed" {
 
   expect not table.referee.is_over()
   expect table.terminal.press("n") == start(seed +% 1).screen()
+}
+
+// Waits for the marble, and checks each frame on the way.
+fn Table.watch_run(edit self) {
+  var screens = List<Text>(), screen = @terminal.screen()
+  while screen.contains("[space] hurry") {
+    screens.push(wording(screen).join("\n"))
+    screen = @terminal.wait(playback.tick)
+  }
+
+  screens.dedup()
+  expect screens == @referee.screens_of_run()
+}
+
+test "a game goes on by itself between the user's moves, and no frame spoils a run" {
+  // The user wins one of these games, and watches the end of the other.
+  var table = sit_down(each(12, 1))
+  while not table.referee.is_over() {
+    key = table.referee.advice()
+    if key != " " {
+      table.press(key)
+      continue
+    }
+
+    if table.referee.phase is :rolling {
+      table.watch_run()
+    } else {
+      expect wording(table.terminal.wait(thinking_time - 1ms)) == table.referee.screen()
+      _ = table.terminal.wait(1ms)
+    }
+
+    table.referee.press(" ")
+    expect wording(table.terminal.screen()) == table.referee.screen()
+  }
+}
+
+// Returns the texts that stand out in reverse colors.
+fn Terminal.highlights(edit self) -> List<Text> {
+  runs = @frame().runs().flat_map(row => row)
+  runs.filter(run => run.style.reverse).map(run => copy run.text.trim())
+}
+
+test "only the player whose turn it is stands out, and then the piece that stopped the marble" {
+  var terminal = start(quiet_round)
+  expect terminal.highlights() == ["You"]
+  _ = terminal.press("3")
+  expect terminal.highlights() == ["Ada"]
+  _ = terminal.press("   3  ")
+  while terminal.state.stage() is :rolling {
+    expect terminal.highlights() == ["Max"]
+    _ = terminal.wait(playback.tick)
+  }
+
+  expect terminal.highlights() == ["Max", "loop 6"]
+}
+
+test "the rules page gives the rules that are played" {
+  var terminal = start(quiet_round)
+  page = wording(terminal.press("?")).join("\n")
+  expect page.contains("""
+    drop gives its size cards: 1 2 2 3 3 4 4 5
+    hill needs its size, and takes half of it cards: 2 4 4 6 6 8
+    brake needs its size, and takes all of it cards: 1 2 2 3 3 4
+    loop needs its size, and takes just 1 cards: 2 3 4 4 5 5 6 7 8 9
+    """)
+  expect page.contains("with 4 cards each") and page.contains("starts with 6 energy")
+  expect page.contains("starts with 3 tokens")
 }
 
 test "the rules come first, and reading them again pauses the game" {
