@@ -1,6 +1,6 @@
 // The state of the interface, and what the user and the passing of time can do to it.
 import ./computer { Move }
-import ./game { Game, Showdown }
+import ./game { Game, Showdown, look_alike }
 import ./playback
 import ./players { human, player }
 
@@ -90,4 +90,21 @@ fn App.play(edit self, move: Move) {
       @reveal = Reveal { showdown, next }
     }
   }
+}
+
+// Nothing calls this. It proves that a computer really plays the same move in any two games that
+// look alike from its seat: it challenges in both, or builds the same card in both.
+pub fn computers_never_peek(edit one: App, edit other: App) -> Bool {
+  proved require one.stage() is :computer_turn and other.stage() is :computer_turn
+  proved require one.game.turn == other.game.turn
+  proved require look_alike(one.game, other.game, one.game.turn)
+
+  claim result
+
+  seat = one.game.turn
+  proof game.nobody_peeks(one.game, other.game, seat)
+  one.hurry()
+  other.hurry()
+  (one.reveal is none) == (other.reveal is none)
+    and one.game.seen_by(seat) == other.game.seen_by(seat)
 }

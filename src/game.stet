@@ -93,16 +93,20 @@ spec fn shows(seen: SeenPiece, placed: Placed, seat: Seat) -> Bool {
     }
 }
 
-// Changing other players' hands, the sizes of their pieces or the next deal makes no difference to
-// what a player sees.
+// The games may differ in other players' hands, the sizes of their pieces and the next deal.
+pub spec fn look_alike(one: Game, other: Game, seat: Seat) -> Bool {
+  one.hands[seat] == other.hands[seat]
+    and one.histories == other.histories
+    and one.track.size == other.track.size
+    and every at in 0..one.track.size {
+      one.track[at].builder == other.track[at].builder
+        and one.track[at].piece.shape == other.track[at].piece.shape
+        and (one.track[at].builder != seat or one.track[at] == other.track[at])
+    }
+}
+
 pub proof fn nobody_peeks(one: Game, other: Game, seat: Seat) {
-  require one.hands[seat] == other.hands[seat] and one.histories == other.histories
-  require one.track.size == other.track.size
-  require every at in 0..one.track.size {
-    one.track[at].builder == other.track[at].builder
-      and one.track[at].piece.shape == other.track[at].piece.shape
-      and (one.track[at].builder != seat or one.track[at] == other.track[at])
-  }
+  require look_alike(one, other, seat)
 
   claim one.seen_by(seat) == other.seen_by(seat)
 }
