@@ -1,26 +1,22 @@
 // The state of the interface, and what the user and the passing of time can do to it.
 import ./computer { Move }
+import ./display { Display, Stage }
 import ./game { Game, Showdown, look_alike }
 import ./playback
 import ./players { human, player }
+import ./seats { seat_count, starting_tokens }
 
 // After a challenge, the old round stays on the screen until the user moves on to `next`.
-pub data Reveal { showdown: Showdown, next: Game, ticks: Size = 0 }
+data Reveal { showdown: Showdown, next: Game, ticks: Size = 0 }
 
-pub fn Reveal.has_ended(self) -> Bool { @ticks >= playback.duration(@showdown) }
+fn Reveal.has_ended(self) -> Bool { @ticks >= playback.duration(@showdown) }
 
-pub type App {
-  seed: Int,
-  pub readonly game: Game,
-  pub readonly reveal: Reveal? = none,
-  pub is_reading_rules: Bool = true,
-}
+// The games are private, so that the screen can't ask for another player's view.
+pub type App { seed: Int, game: Game, reveal: Reveal? = none, pub is_reading_rules: Bool = true }
   // The last round stays on the screen, so a finished game is only ever a Reveal's `next`.
   claim not @game.is_over()
 
 pub fn App.new(seed: Int) -> App { App { seed, game: Game.new(seed) } }
-
-pub type Stage = your_turn | computer_turn | rolling | verdict | game_over
 
 pub fn App.stage(self) -> Stage {
   shown = @reveal else return if @game.turn == human { :your_turn } else { :computer_turn }
@@ -34,8 +30,23 @@ pub fn App.stage(self) -> Stage {
 }
 
 // The game whose tokens and bluffs are on display, which mustn't spoil a run that's still going.
-pub fn App.scored_game(self) -> read Game {
+fn App.scored_game(self) -> read Game {
   if @reveal is some(shown) and shown.has_ended() { shown.next } else { @game }
+}
+
+pub fn App.display(self) -> Display {
+  Display {
+    stage: @stage(),
+    round: seat_count * starting_tokens - @game.tokens.sum() + 1,
+    turn: @game.turn,
+    seen: @game.seen_by(human),
+    cards_held: @game.cards_held(),
+    is_watching: @game.tokens[human] == 0,
+    tokens: @scored_game().tokens,
+    histories: @scored_game().histories,
+    showdown: @reveal?.showdown,
+    ticks: @reveal?.ticks else 0,
+  }
 }
 
 pub fn App.is_human_out(self) -> Bool { @scored_game().tokens[human] == 0 }
@@ -107,4 +118,28 @@ pub fn computers_never_peek(edit one: App, edit other: App) -> Bool {
   other.hurry()
   (one.reveal is none) == (other.reveal is none)
     and one.game.seen_by(seat) == other.game.seen_by(seat)
+}
+
+// The screen is given the same answers in any two games that look alike to the user. A challenge
+// adds what it turned up, but not the cards that were never built or the next deal.
+pub proof fn screen_never_peeks(one: App, other: App, move: Move) {
+  require look_alike(one.game, other.game, human)
+  require one.game.turn == other.game.turn and one.game.tokens == other.game.tokens
+  require one.game.cards_held() == other.game.cards_held()
+  require turned_up_the_same(one.reveal, other.reveal)
+
+  claim one.display() == other.display()
+  claim one.is_allowed(move) == other.is_allowed(move)
+  claim one.is_human_out() == other.is_human_out()
+
+  game.nobody_peeks(one.game, other.game, human)
+}
+
+spec fn turned_up_the_same(one: Reveal?, other: Reveal?) -> Bool {
+  first = one else return other is none
+  second = other else return false
+  first.showdown == second.showdown
+    and first.ticks == second.ticks
+    and first.next.tokens == second.next.tokens
+    and first.next.histories == second.next.histories
 }

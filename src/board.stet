@@ -1,7 +1,7 @@
 // Draws the table as the human sees it: the players, the track, the commentary and their hand.
 import extra/tui { Frame, Style }
-import ./app { App }
 import ./deck
+import ./display { Display }
 import ./piece { Piece, Shape }
 import ./playback
 import ./players { human, player }
@@ -24,55 +24,52 @@ const slot_width = 20
 const bold = Style { bold: true }
 const dim = Style { dim: true }
 
-pub fn draw(edit frame: Frame, state: App) {
+pub fn draw(edit frame: Frame, shown: Display) {
   frame.put(1, 0, "IT'LL NEVER CLEAR THE LOOP", bold)
-  round = seat_count * starting_tokens - state.game.tokens.sum() + 1
-  frame.put(columns - 9, 0, "Round {round}".pad_start(8), dim)
-  for seat in 0..seat_count { draw_seat(edit frame, state, seat) }
+  frame.put(columns - 9, 0, "Round {shown.round}".pad_start(8), dim)
+  for seat in 0..seat_count { draw_seat(edit frame, shown, seat) }
 
-  frame.put_frame(0, track_row, track.draw(scene(state), columns))
+  frame.put_frame(0, track_row, track.draw(scene(shown), columns))
 
-  (news, consequence) = words.commentary(state)
+  (news, consequence) = words.commentary(shown)
   frame.put(1, commentary_row, news, Style {})
   frame.put(1, commentary_row + 1, consequence, bold)
 
   frame.put(1, deck_row, "Sizes: {Shape.all.map(size_range).join(", ")}", dim)
-  if state.game.tokens[human] == 0 { frame.put(1, hand_row + 1, "You're out, and watching.", dim) }
-  for at, card in state.game.seen_by(human).hand {
-    draw_card(edit frame, at, card, state.is_allowed(:build(at)))
-  }
+  if shown.is_watching { frame.put(1, hand_row + 1, "You're out, and watching.", dim) }
+  for at, card in shown.seen.hand { draw_card(edit frame, at, card, shown.stage is :your_turn) }
 }
 
-fn scene(state: App) -> track.Scene {
-  shown = state.reveal else return track.Scene { pieces: state.game.seen_by(human).track }
-  now = playback.progress(shown.showdown, shown.ticks)
+fn scene(shown: Display) -> track.Scene {
+  showdown = shown.showdown else return track.Scene { pieces: shown.seen.track }
+  now = playback.progress(showdown, shown.ticks)
 
-  var pieces = state.game.seen_by(human).track
-  for at in 0..now.turned_over { pieces[at].size = shown.showdown.track[at].piece.size }
+  var pieces = shown.seen.track
+  for at in 0..now.turned_over { pieces[at].size = showdown.track[at].piece.size }
   track.Scene {
     pieces,
-    joints: shown.showdown.joints[..now.joint + 1],
+    joints: showdown.joints[..now.joint + 1],
     along: now.along,
-    has_stopped: shown.has_ended(),
+    has_stopped: shown.stage is not :rolling,
   }
 }
 
-fn draw_seat(edit frame: Frame, state: App, seat: Seat) {
-  tokens = state.scored_game().tokens[seat]
-  history = state.scored_game().histories[seat]
+fn draw_seat(edit frame: Frame, shown: Display, seat: Seat) {
+  tokens = shown.tokens[seat]
+  history = shown.histories[seat]
   style = Style { color: player(seat).color, bold: tokens > 0, dim: tokens == 0 }
   left = seat * slot_width
 
   frame.put(left, seats_row, " {player(seat).name} ", Style {
     ..style,
-    reverse: state.game.turn == seat,
+    reverse: shown.turn == seat,
   })
 
   if tokens == 0 {
     frame.append(" out", dim)
   } else {
     frame.append(" {"◆".repeat(tokens)}{"◇".repeat(starting_tokens - tokens)}", style)
-    frame.append("  {state.game.cards_held(seat).with_noun("card", "cards")}", dim)
+    frame.append("  {shown.cards_held[seat].with_noun("card", "cards")}", dim)
   }
 
   frame.put(left + 1, seats_row + 1, "bluffed {history.bluffs} of {history.tried}", dim)

@@ -1,4 +1,5 @@
 // The rules of play. The hands and the track are private, so only this module knows every size.
+import arrays
 import random
 import ./deck
 import ./marble
@@ -111,7 +112,7 @@ pub proof fn nobody_peeks(one: Game, other: Game, seat: Seat) {
   claim one.seen_by(seat) == other.seen_by(seat)
 }
 
-pub fn Game.cards_held(self, seat: Seat) -> Size { @hands[seat].size }
+pub fn Game.cards_held(self) -> [Size; seat_count] { arrays.map(@hands, hand => hand.size) }
 
 pub fn Game.is_over(self) -> Bool { seats.winner(@tokens) is not none }
 

@@ -40,7 +40,7 @@ fn show_rules(edit state: App) {
 }
 
 fn show_game(edit state: App) {
-  ui.canvas(height: :fixed(board.rows), (edit frame) => board.draw(edit frame, state))
+  ui.canvas(height: :fixed(board.rows), (edit frame) => board.draw(edit frame, state.display()))
   ui.label(" {key_hints(state).join("   ")}")
 
   handle_keys(edit state)
@@ -64,9 +64,8 @@ fn handle_keys(edit state: App) {
 
 fn handle_timers(edit state: App) {
   // The timer is named after the player, so that each one gets their full time.
-  if state.stage() is :computer_turn and ui.after("thinking {state.game.turn}", thinking_time) {
-    state.hurry()
-  }
+  timer = "thinking {state.display().turn}"
+  if state.stage() is :computer_turn and ui.after(timer, thinking_time) { state.hurry() }
 
   if state.stage() is :rolling and ui.every("playback", playback.tick) { state.tick() }
 }
@@ -77,7 +76,7 @@ fn can_start_again(state: App) -> Bool { state.stage() is :game_over or state.is
 fn key_hints(state: App) -> List<Text> {
   var hints = List<Text>()
   if state.is_allowed(:build(0)) {
-    held = state.game.cards_held(state.game.turn)
+    held = state.display().seen.hand.size
     hints.push(if held == 1 { "[1] build" } else { "[1-{held}] build" })
   }
 

@@ -85,8 +85,8 @@ test "any keys play a game to its end, without showing another player's sizes" (
   var terminal = start(seed), rng = random.new(seed)
   while terminal.state.stage() is not :game_over {
     screen = terminal.press(["1", "2", "3", "4", "c", " ", " ", "\r"][rng.below(8)])
-    if terminal.state.reveal is none {
-      others = terminal.state.game.seen_by(human).track.count(seen => seen.builder != human)
+    if terminal.state.display().showdown is none {
+      others = terminal.state.display().seen.track.count(seen => seen.builder != human)
       expect screen.lines()[13].count("?") == others
       expect screen.lines()[12].trim() == "energy  6"
     }

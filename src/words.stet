@@ -1,21 +1,16 @@
 // What the screen says about the play.
-import ./app { App, Reveal }
+import ./display { Display }
 import ./game { Showdown }
 import ./piece { Piece }
 import ./players { human, player }
-import ./seats { Seat }
+import ./seats { Seat, Tokens }
 import ./sight { Sight }
 
 // Returns what has just happened, and what follows from it.
-pub fn commentary(state: App) -> (Text, Text) {
-  if state.reveal is some(shown) {
-    showdown = shown.showdown
-    if shown.has_ended() { return (outcome(showdown), penalty(shown)) }
-    return (accusation(showdown), taunt(showdown))
-  }
-
-  seen = state.game.seen_by(human)
-  (last_move(seen), prompt(seen, state.game.turn))
+pub fn commentary(shown: Display) -> (Text, Text) {
+  showdown = shown.showdown else return (last_move(shown.seen), prompt(shown.seen, shown.turn))
+  if shown.stage is :rolling { return (accusation(showdown), taunt(showdown)) }
+  (outcome(showdown), penalty(showdown, shown.tokens))
 }
 
 pub fn effect(card: Piece) -> Text {
@@ -66,10 +61,10 @@ fn outcome(showdown: Showdown) -> Text {
   "{name} needs {bluff.piece.requirement()}, and the marble has only {energy}!"
 }
 
-fn penalty(shown: Reveal) -> Text {
-  loser = shown.showdown.loser
-  mistake = if loser == shown.showdown.builder { "built last" } else { "doubted it" }
-  loss = if shown.next.tokens[loser] > 0 {
+fn penalty(showdown: Showdown, tokens_left: Tokens) -> Text {
+  loser = showdown.loser
+  mistake = if loser == showdown.builder { "built last" } else { "doubted it" }
+  loss = if tokens_left[loser] > 0 {
     "a token"
   } else {
     "{if loser == human { "your" } else { "their" }} last token"
@@ -77,6 +72,6 @@ fn penalty(shown: Reveal) -> Text {
 
   verb = if loser == human { "lose" } else { "loses" }
   sentence = "{player(loser).name} {mistake}, and {verb} {loss}."
-  winner = seats.winner(shown.next.tokens) else return sentence
+  winner = seats.winner(tokens_left) else return sentence
   "{sentence} {does(winner, "win")} the game!"
 }

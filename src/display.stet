@@ -1,0 +1,23 @@
+// All that the board is drawn from. It holds no Game, so the drawing has no secret to let slip.
+import ./game { Showdown }
+import ./seats { Seat, Tokens, seat_count }
+import ./sight { Histories, Sight }
+
+pub type Stage = your_turn | computer_turn | rolling | verdict | game_over
+
+pub data Display {
+  stage: Stage,
+  round: Int,
+  turn: Seat,
+  // The user's hand, and the track as they saw it before any challenge.
+  seen: Sight,
+  cards_held: [Size; seat_count],
+  // The user was out when this round began.
+  is_watching: Bool,
+  // The score doesn't change until the marble has come to rest.
+  tokens: Tokens,
+  histories: Histories,
+  // After a challenge, what it turned up, and how long that has been playing.
+  showdown: Showdown?,
+  ticks: Size,
+}
