@@ -162,6 +162,7 @@ pub fn Game.challenge(edit self) -> Showdown {
   }
 
   claim @track.is_empty()
+  claim is_recorded(old @histories, result, @histories)
 
   track = replace(edit @track, [])
   joints = marble.run(track.map(placed => placed.piece))
@@ -179,9 +180,36 @@ pub fn Game.challenge(edit self) -> Showdown {
 // The pieces beyond the one that stopped the marble were never put to the test, so they don't
 // count.
 fn record_bluffs(edit histories: Histories, showdown: Showdown) {
-  for placed in showdown.track.first_items(showdown.joints.size) {
+  proved require 1 <= showdown.joints.size
+
+  claim is_recorded(old histories, showdown, histories)
+
+  reached = showdown.track.first_items(showdown.joints.size)
+  for at, placed in reached {
+    invariant every seat in 0..seat_count {
+      histories[seat].bluffs == (old histories)[seat].bluffs
+        and histories[seat].tried == (old histories)[seat].tried + obstacles_by(seat, reached[..at])
+    }
+
     if placed.piece.shape is not :drop { histories[placed.builder].tried += 1 }
   }
 
   if showdown.stopper() is some(bluff) { histories[bluff.builder].bluffs += 1 }
+}
+
+// Each obstacle that the marble reached goes on its builder's record, and the one that stopped it
+// is the only bluff.
+spec fn is_recorded(before: Histories, showdown: Showdown, after: Histories) -> Bool {
+  passed = showdown.joints.size - 1
+  has_stopped = 0 <= passed < showdown.track.size
+  reached = if has_stopped { showdown.track[..passed + 1] } else { showdown.track[..] }
+  every seat in 0..seat_count {
+    has_bluffed = has_stopped and showdown.track[passed].builder == seat
+    after[seat].tried == before[seat].tried + obstacles_by(seat, reached)
+      and after[seat].bluffs == before[seat].bluffs + if has_bluffed { 1 } else { 0 }
+  }
+}
+
+spec fn obstacles_by(seat: Int, track: [Placed]) -> Int {
+  track.count(placed => placed.builder == seat and placed.piece.shape is not :drop)
 }
