@@ -1,10 +1,10 @@
 // The state of the interface, and what the user and the passing of time can do to it.
 import ./computer { Move }
 import ./display { Display, Stage }
-import ./game { Game, Showdown, look_alike }
+import ./game { Game, Showdown, is_settled, look_alike }
 import ./playback
 import ./players { human, player }
-import ./seats { seat_count, starting_tokens }
+import ./seats { has_paid, seat_count, starting_tokens }
 
 // After a challenge, the old round stays on the screen until the user moves on to `next`.
 data Reveal { showdown: Showdown, next: Game, ticks: Size = 0 }
@@ -12,9 +12,26 @@ data Reveal { showdown: Showdown, next: Game, ticks: Size = 0 }
 fn Reveal.has_ended(self) -> Bool { @ticks >= playback.duration(@showdown) }
 
 // The games are private, so that the screen can't ask for another player's view.
-pub type App { seed: Int, game: Game, reveal: Reveal? = none, pub is_reading_rules: Bool = true }
+pub type App {
+  seed: Int,
+  game: Game,
+  reveal: Reveal? = none,
+  pub readonly is_reading_rules: Bool = true,
+}
   // The last round stays on the screen, so a finished game is only ever a Reveal's `next`.
   claim not @game.is_over()
+  // What's turned over is what was on the table, and the next round starts from its verdict.
+  claim if @reveal is some(shown) { is_settled(@game, shown.showdown, shown.next) }
+  // The score on the screen changes only when the marble comes to rest.
+  claim every method except [start_new_game] { keeps_score((old self).display(), @display()) }
+
+spec fn keeps_score(before: Display, after: Display) -> Bool {
+  if before.stage is :rolling and after.stage is not :rolling {
+    before.showdown is some(showdown) and has_paid(before.tokens, showdown.loser, after.tokens)
+  } else {
+    after.tokens == before.tokens and after.histories == before.histories
+  }
+}
 
 pub fn App.new(seed: Int) -> App { App { seed, game: Game.new(seed) } }
 
@@ -79,6 +96,10 @@ pub fn App.start_next_round(edit self) {
   if @stage() is :verdict and @reveal.take() is some(shown) { @game = shown.next }
 }
 
+pub fn App.open_rules(edit self) { @is_reading_rules = true }
+
+pub fn App.close_rules(edit self) { @is_reading_rules = false }
+
 pub fn App.start_new_game(edit self) {
   self = App { ..App.new(@seed +% 1), is_reading_rules: false }
 }
@@ -91,7 +112,7 @@ fn computer_move(current: Game) -> Move {
 }
 
 fn App.play(edit self, move: Move) {
-  proved require is_legal(@game, move)
+  proved require @reveal is none and is_legal(@game, move)
 
   match move {
     :build(card) => @game.build(card)

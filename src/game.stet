@@ -145,24 +145,7 @@ pub fn Game.build(edit self, card: Size) {
 pub fn Game.challenge(edit self) -> Showdown {
   proved require @can_challenge()
 
-  claim result.track == old @track
-  claim marble.is_true_run(result.track.map(placed => placed.piece), result.joints)
-  claim result.challenger == old @turn
-  claim result.builder == result.track[result.track.size - 1].builder
-  claim result.loser
-    == if result.joints.size > result.track.size { result.challenger } else { result.builder }
-  claim every seat in 0..seat_count {
-    @tokens[seat] == (old @tokens)[seat] - if seat == result.loser { 1 } else { 0 }
-  }
-
-  claim if @tokens[result.loser] > 0 {
-    @turn == result.loser
-  } else {
-    seats.is_next(@tokens, result.loser, @turn)
-  }
-
-  claim @track.is_empty()
-  claim is_recorded(old @histories, result, @histories)
+  claim is_settled(old self, result, self)
 
   track = replace(edit @track, [])
   joints = marble.run(track.map(placed => placed.piece))
@@ -175,6 +158,25 @@ pub fn Game.challenge(edit self) -> Showdown {
   showdown = Showdown { track, joints, builder, challenger, loser }
   record_bluffs(edit @histories, showdown)
   showdown
+}
+
+// The marble ran over the pieces that were built, and the one who was wrong paid.
+pub spec fn is_settled(before: Game, showdown: Showdown, after: Game) -> Bool {
+  has_finished = showdown.joints.size > showdown.track.size
+  showdown.track == before.track
+    and marble.is_true_run(showdown.track.map(placed => placed.piece), showdown.joints)
+    and showdown.challenger == before.turn
+    and before.track.last() is some(last)
+    and showdown.builder == last.builder
+    and showdown.loser == if has_finished { showdown.challenger } else { showdown.builder }
+    and seats.has_paid(before.tokens, showdown.loser, after.tokens)
+    and is_recorded(before.histories, showdown, after.histories)
+    and after.track.is_empty()
+    and if after.tokens[showdown.loser] > 0 {
+      after.turn == showdown.loser
+    } else {
+      seats.is_next(after.tokens, showdown.loser, after.turn)
+    }
 }
 
 // The pieces beyond the one that stopped the marble were never put to the test, so they don't

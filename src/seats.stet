@@ -30,6 +30,13 @@ spec fn steps_between(from: Int, to: Int) -> Int {
   if to > from { to - from } else { to + seat_count - from }
 }
 
+// One player has given up one token, and nobody else has gained or lost any.
+pub spec fn has_paid(before: Tokens, loser: Seat, after: Tokens) -> Bool {
+  every seat in 0..seat_count {
+    after[seat] == before[seat] - if seat == loser { 1 } else { 0 }
+  }
+}
+
 // Returns the only player who has tokens, or none while the game goes on.
 pub fn winner(tokens: Tokens) -> Seat? {
   claim every seat: Seat {

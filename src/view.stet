@@ -36,7 +36,7 @@ fn show_rules(edit state: App) {
   ui.label(" [enter] play   [q] quit")
 
   closing_keys: List<Key> = [:enter, :escape, :char(' '), :char('?')]
-  if closing_keys.any(key => ui.is_pressed(key)) { state.is_reading_rules = false }
+  if closing_keys.any(key => ui.is_pressed(key)) { state.close_rules() }
 }
 
 fn show_game(edit state: App) {
@@ -59,7 +59,7 @@ fn handle_keys(edit state: App) {
   if ui.is_pressed(:enter) { state.start_next_round() }
 
   if can_start_again(state) and ui.is_pressed(:char('n')) { state.start_new_game() }
-  if ui.is_pressed(:char('?')) { state.is_reading_rules = true }
+  if ui.is_pressed(:char('?')) { state.open_rules() }
 }
 
 fn handle_timers(edit state: App) {
