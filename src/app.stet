@@ -1,10 +1,11 @@
 // The state of the interface, and what the user and the passing of time can do to it.
 import ./computer { Move }
 import ./display { Display, Stage }
-import ./game { Game, Showdown, is_settled, look_alike }
+import ./game { Game, Showdown, is_settled, keeps_track, look_alike }
 import ./playback
 import ./players { human, player }
 import ./seats { has_paid, seat_count, starting_tokens }
+import ./sight { Sight }
 
 // After a challenge, the old round stays on the screen until the user moves on to `next`.
 data Reveal { showdown: Showdown, next: Game, ticks: Size = 0 }
@@ -24,6 +25,8 @@ pub type App {
   claim if @reveal is some(shown) { is_settled(@game, shown.showdown, shown.next) }
   // The score on the screen changes only when the marble comes to rest.
   claim every method except [start_new_game] { keeps_score((old self).display(), @display()) }
+  // Until the next round, a piece that's on the track stays as it was built.
+  claim every method except [start_new_game, start_next_round] { keeps_track(old @game, @game) }
 
 spec fn keeps_score(before: Display, after: Display) -> Bool {
   if before.stage is :rolling and after.stage is not :rolling {
@@ -68,7 +71,16 @@ pub fn App.display(self) -> Display {
 
 pub fn App.is_human_out(self) -> Bool { @scored_game().tokens[human] == 0 }
 
-pub fn App.is_allowed(self, move: Move) -> Bool { @stage() is :your_turn and is_legal(@game, move) }
+pub fn App.is_allowed(self, move: Move) -> Bool {
+  spec seen = @display().seen
+  claim result
+    == (@stage() is :your_turn and match move {
+      :build(card) => card < seen.hand.size
+      :challenge => not seen.track.is_empty()
+    })
+
+  @stage() is :your_turn and is_legal(@game, move)
+}
 
 fn is_legal(current: Game, move: Move) -> Bool {
   match move {
@@ -79,7 +91,25 @@ fn is_legal(current: Game, move: Move) -> Bool {
 
 // A move that isn't allowed now is ignored, since it's only a stray key.
 pub fn App.play_human(edit self, move: Move) {
+  spec was_allowed = (old self).is_allowed(move)
+  claim if not was_allowed { self == old self }
+  claim if was_allowed and move is :challenge { @stage() is :rolling }
+  claim if was_allowed and move is :build(card) {
+    @stage() is :computer_turn and has_built((old self).display().seen, card, @display().seen)
+  }
+
   if @is_allowed(move) { @play(move) }
+}
+
+// The card that the user saw at this position has gone from their hand to the end of the track.
+spec fn has_built(before: Sight, card: Int, after: Sight) -> Bool {
+  0 <= card < before.hand.size
+    and after.hand == before.hand.without(card)
+    and after.track.size == before.track.size + 1
+    and after.track.last() is some(built)
+    and built.builder == human
+    and built.shape == before.hand[card].shape
+    and built.size == some(before.hand[card].size)
 }
 
 // Ends whatever wait the user is watching.

@@ -140,6 +140,10 @@ pub fn Game.build(edit self, card: Size) {
   @turn = next_player(@tokens, @turn)
 }
 
+pub spec fn keeps_track(before: Game, after: Game) -> Bool {
+  before.track.is_prefix_of(after.track)
+}
+
 // The player whose turn it is challenges the last builder. The loser gives up a token, and starts
 // the next round if they're still in.
 pub fn Game.challenge(edit self) -> Showdown {
