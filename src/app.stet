@@ -1,7 +1,7 @@
 // The state of the interface, and what the user and the passing of time can do to it.
 import ./computer { Move }
 import ./display { Display, Stage }
-import ./game { Game, Showdown, is_settled, keeps_track, look_alike }
+import ./game { Game, Showdown, is_settled, keeps_track, look_alike, moves_left }
 import ./playback
 import ./players { human, player }
 import ./seats { has_paid, seat_count, starting_tokens }
@@ -27,6 +27,15 @@ pub type App {
   claim every method except [start_new_game] { keeps_score((old self).display(), @display()) }
   // Until the next round, a piece that's on the track stays as it was built.
   claim every method except [start_new_game, start_next_round] { keeps_track(old @game, @game) }
+  // Nothing sets the game back.
+  claim every method except [start_new_game] { 0 <= steps_left(self) <= steps_left(old self) }
+
+// A limit on what's still to come. A challenge takes three steps: the move, the run and the
+// verdict.
+spec fn steps_left(state: App) -> Int {
+  shown = state.reveal else return 3 * moves_left(state.game)
+  3 * moves_left(shown.next) + if shown.has_ended() { 1 } else { 2 }
+}
 
 spec fn keeps_score(before: Display, after: Display) -> Bool {
   if before.stage is :rolling and after.stage is not :rolling {
@@ -92,7 +101,7 @@ fn is_legal(current: Game, move: Move) -> Bool {
 // A move that isn't allowed now is ignored, since it's only a stray key.
 pub fn App.play_human(edit self, move: Move) {
   spec was_allowed = (old self).is_allowed(move)
-  claim if not was_allowed { self == old self }
+  claim if was_allowed { steps_left(self) < steps_left(old self) } else { self == old self }
   claim if was_allowed and move is :challenge { @stage() is :rolling }
   claim if was_allowed and move is :build(card) {
     @stage() is :computer_turn and has_built((old self).display().seen, card, @display().seen)
@@ -114,6 +123,13 @@ spec fn has_built(before: Sight, card: Int, after: Sight) -> Bool {
 
 // Ends whatever wait the user is watching.
 pub fn App.hurry(edit self) {
+  claim if (old self).stage() is :computer_turn | :rolling {
+    steps_left(self) < steps_left(old self)
+  } else {
+    // It never moves for the user.
+    @game == old @game and @stage() == (old self).stage()
+  }
+
   if @stage() is :computer_turn { return @play(computer_move(@game)) }
   if edit @reveal is some(shown) { shown.ticks = playback.duration(shown.showdown) }
 }
@@ -123,6 +139,12 @@ pub fn App.tick(edit self) {
 }
 
 pub fn App.start_next_round(edit self) {
+  claim if (old self).stage() is :verdict {
+    steps_left(self) < steps_left(old self)
+  } else {
+    self == old self
+  }
+
   if @stage() is :verdict and @reveal.take() is some(shown) { @game = shown.next }
 }
 
@@ -152,6 +174,16 @@ fn App.play(edit self, move: Move) {
       @reveal = Reveal { showdown, next }
     }
   }
+}
+
+// With the claims on `steps_left`, this says that each stage has a way on, until there's a winner.
+pub proof fn the_game_goes_on(state: App) {
+  claim if state.stage() is :your_turn {
+    state.is_allowed(:build(0)) or state.is_allowed(:challenge)
+  }
+
+  claim (state.stage() is :game_over) == (seats.winner(state.display().tokens) is not none)
+  claim 1 <= state.display().round <= 11
 }
 
 // Nothing calls this. It proves that a computer really plays the same move in any two games that

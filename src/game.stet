@@ -50,9 +50,7 @@ pub fn Game.new(seed: Int) -> Game {
 }
 
 fn deal(edit rng: random.Rng, tokens: Tokens) -> Hands {
-  claim every seat in 0..seat_count {
-    result[seat].size == if tokens[seat] > 0 { hand_size } else { 0 }
-  }
+  claim is_full_deal(result, tokens)
 
   var cards = deck.cards()
   rng.shuffle(edit cards)
@@ -64,6 +62,12 @@ fn deal(edit rng: random.Rng, tokens: Tokens) -> Hands {
   }
 
   hands
+}
+
+spec fn is_full_deal(hands: Hands, tokens: Tokens) -> Bool {
+  every seat in 0..seat_count {
+    hands[seat].size == if tokens[seat] > 0 { hand_size } else { 0 }
+  }
 }
 
 // This is the only way to learn a piece's shape or size without a challenge.
@@ -124,6 +128,14 @@ pub proof fn there_is_always_a_move(game: Game) {
   claim game.is_over() != (game.can_build(0) or game.can_challenge())
 }
 
+// A limit on the moves that are still to come. Each takes a card or a token, and the token pays for
+// a whole new deal.
+pub spec fn moves_left(game: Game) -> Int {
+  claim result >= 0
+
+  game.tokens.sum() * (seat_count * hand_size + 1) + game.hands.sum(hand => hand.size)
+}
+
 // The player whose turn it is adds the card at this position in their hand to the track.
 pub fn Game.build(edit self, card: Size) {
   proved require @can_build(card)
@@ -135,6 +147,7 @@ pub fn Game.build(edit self, card: Size) {
   claim every seat in 0..seat_count { seat == builder or @hands[seat] == (old @hands)[seat] }
   claim @histories == old @histories
   claim @tokens == old @tokens and seats.is_next(@tokens, builder, @turn)
+  claim moves_left(self) < moves_left(old self)
 
   @track.push(Placed { builder: @turn, piece: @hands[@turn].remove(card) })
   @turn = next_player(@tokens, @turn)
@@ -150,6 +163,7 @@ pub fn Game.challenge(edit self) -> Showdown {
   proved require @can_challenge()
 
   claim is_settled(old self, result, self)
+  claim moves_left(self) < moves_left(old self)
 
   track = replace(edit @track, [])
   joints = marble.run(track.map(placed => placed.piece))
@@ -176,6 +190,7 @@ pub spec fn is_settled(before: Game, showdown: Showdown, after: Game) -> Bool {
     and seats.has_paid(before.tokens, showdown.loser, after.tokens)
     and is_recorded(before.histories, showdown, after.histories)
     and after.track.is_empty()
+    and is_full_deal(after.hands, after.tokens)
     and if after.tokens[showdown.loser] > 0 {
       after.turn == showdown.loser
     } else {
