@@ -100,6 +100,8 @@ fn is_legal(current: Game, move: Move) -> Bool {
 
 // A move that isn't allowed now is ignored, since it's only a stray key.
 pub fn App.play_human(edit self, move: Move) {
+  claim never panics
+  claim terminates
   spec was_allowed = (old self).is_allowed(move)
   claim if was_allowed { steps_left(self) < steps_left(old self) } else { self == old self }
   claim if was_allowed and move is :challenge { @stage() is :rolling }
@@ -123,6 +125,8 @@ spec fn has_built(before: Sight, card: Int, after: Sight) -> Bool {
 
 // Ends whatever wait the user is watching.
 pub fn App.hurry(edit self) {
+  claim never panics
+  claim terminates
   claim if (old self).stage() is :computer_turn | :rolling {
     steps_left(self) < steps_left(old self)
   } else {
@@ -135,10 +139,13 @@ pub fn App.hurry(edit self) {
 }
 
 pub fn App.tick(edit self) {
+  claim never panics
+
   if edit @reveal is some(shown) and not shown.has_ended() { shown.ticks += 1 }
 }
 
 pub fn App.start_next_round(edit self) {
+  claim never panics
   claim if (old self).stage() is :verdict {
     steps_left(self) < steps_left(old self)
   } else {

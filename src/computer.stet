@@ -19,6 +19,7 @@ const price_of_a_drop = 0.1
 
 // Takes whichever move seems less likely to cost a token.
 pub fn choose(seen: Sight, seat: Seat, temperament: Temperament) -> Move uses nothing {
+  claim never panics
   claim if result is :build(card) { card < seen.hand.size }
   claim if result is :challenge { seen.hand.is_empty() or not seen.track.is_empty() }
 
@@ -39,12 +40,16 @@ fn appeal(card: Piece, temperament: Temperament) -> F64 {
 // Building loses if the marble stops and the next player challenges, which is likelier the worse
 // the track looks from outside. So a bluff is worth making when it looks harmless.
 fn risk_of_building(seen: Sight, seat: Seat, card: Piece) -> F64 {
+  proved require seen.hand.has(card)
+
   after = after_building(seen, seat, card)
   chance_of_challenge = 1.0 - chance_to_finish(from_outside(after)).powi(2)
   (1.0 - chance_to_finish(after)) * chance_of_challenge
 }
 
 fn after_building(seen: Sight, seat: Seat, card: Piece) -> Sight {
+  proved require seen.hand.has(card)
+
   var after = copy seen
   after.hand.remove(seen.hand.find(card) else panic("the card came from this hand"))
   after.track.push(SeenPiece { builder: seat, shape: card.shape, size: card.size })

@@ -9,6 +9,8 @@ import ./sight { Histories, History, SeenPiece, Sight }
 
 pub const hand_size = 4
 
+const full_deal = seat_count * hand_size
+
 pub data Placed { builder: Seat, piece: Piece }
 
 type Hands = [List<Piece>; seat_count]
@@ -27,6 +29,11 @@ pub type Game {
   claim if @track.last() is some(last) { last.builder != @turn and @tokens[last.builder] > 0 }
   // When there's nobody to challenge, there's a piece to build.
   claim if @track.is_empty() { not @hands[@turn].is_empty() }
+  // A round has only the pieces that were dealt, so no count of them can overflow.
+  claim @track.size + @hands.sum(hand => hand.size) <= full_deal
+  claim every seat in 0..seat_count {
+    @histories[seat].tried <= full_deal * (seat_count * starting_tokens - @tokens.sum())
+  }
 
 // What a challenge turned up. `joints` has the marble's energy at each joint that it reached.
 pub data Showdown {
@@ -116,7 +123,11 @@ pub proof fn nobody_peeks(one: Game, other: Game, seat: Seat) {
   claim one.seen_by(seat) == other.seen_by(seat)
 }
 
-pub fn Game.cards_held(self) -> [Size; seat_count] { arrays.map(@hands, hand => hand.size) }
+pub fn Game.cards_held(self) -> [Size; seat_count] {
+  claim every seat in 0..seat_count { result[seat] == @hands[seat].size }
+
+  arrays.map(@hands, hand => hand.size)
+}
 
 pub fn Game.is_over(self) -> Bool { seats.winner(@tokens) is not none }
 
@@ -133,7 +144,7 @@ pub proof fn there_is_always_a_move(game: Game) {
 pub spec fn moves_left(game: Game) -> Int {
   claim result >= 0
 
-  game.tokens.sum() * (seat_count * hand_size + 1) + game.hands.sum(hand => hand.size)
+  game.tokens.sum() * (full_deal + 1) + game.hands.sum(hand => hand.size)
 }
 
 // The player whose turn it is adds the card at this position in their hand to the track.
@@ -162,6 +173,7 @@ pub spec fn keeps_track(before: Game, after: Game) -> Bool {
 pub fn Game.challenge(edit self) -> Showdown {
   proved require @can_challenge()
 
+  claim never panics
   claim is_settled(old self, result, self)
   claim moves_left(self) < moves_left(old self)
 
@@ -201,8 +213,13 @@ pub spec fn is_settled(before: Game, showdown: Showdown, after: Game) -> Bool {
 // The pieces beyond the one that stopped the marble were never put to the test, so they don't
 // count.
 fn record_bluffs(edit histories: Histories, showdown: Showdown) {
-  proved require 1 <= showdown.joints.size
+  proved require 1 <= showdown.joints.size and showdown.track.size <= full_deal
+  proved require if showdown.stopper() is some(bluff) { bluff.piece.shape is not :drop }
+  proved require every seat in 0..seat_count {
+    histories[seat].tried <= full_deal * seat_count * starting_tokens
+  }
 
+  claim never panics
   claim is_recorded(old histories, showdown, histories)
 
   reached = showdown.track.first_items(showdown.joints.size)

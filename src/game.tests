@@ -3,6 +3,7 @@ import ./helpers { brake, drop, hill, loop_of }
 // A game in which seat 0 is about to start a round with these hands.
 fn dealt(hands: Hands, tokens: Tokens = [3, 3, 3, 3]) -> Game {
   require tokens[0] > 0 and not hands[0].is_empty()
+  require hands.all(hand => hand.size <= hand_size)
 
   Game { tokens, turn: 0, hands, track: [], rng: random.new(0) }
 }

@@ -2,7 +2,9 @@
 
 pub type Shape = drop | hill | brake | loop
 
-pub type PieceSize = Int where 1 <= it <= 9
+pub const largest_size = 9
+
+pub type PieceSize = Int where 1 <= it <= largest_size
 pub type Energy = Int where it >= 0
 
 // A loop's size is the requirement that's printed on it.
