@@ -59,17 +59,42 @@ pub fn Game.new(seed: Int) -> Game {
 fn deal(edit rng: random.Rng, tokens: Tokens) -> Hands {
   claim is_full_deal(result, tokens)
 
+  // No card is made up, or dealt twice.
+  claim every card: Piece { copies_held(result, card) <= deck.cards().count_of(card) }
+
   var cards = deck.cards()
   rng.shuffle(edit cards)
   var hands: Hands = [[], [], [], []]
   for seat in 0..seat_count {
+    invariant every later in seat..seat_count { hands[later].is_empty() }
+    invariant every card: Piece {
+      copies_held(hands, card) <= cards[..seat * hand_size].count_of(card)
+    }
+
+    prove every card: Piece {
+      cards[..(seat + 1) * hand_size].count_of(card)
+        == cards[..seat * hand_size].count_of(card)
+          + cards[seat * hand_size..(seat + 1) * hand_size].count_of(card)
+    }
+
     if tokens[seat] == 0 { continue }
     hands[seat] = copy cards[seat * hand_size..(seat + 1) * hand_size]
     hands[seat].sort_by(card => (Int(card.shape), card.size))
+    prove every card: Piece {
+      hands[seat].count_of(card) == cards[seat * hand_size..(seat + 1) * hand_size].count_of(card)
+    } by {
+      permutation_count_of(hands[seat], cards[seat * hand_size..(seat + 1) * hand_size], card)
+    }
+  }
+
+  prove every card: Piece { cards.count_of(card) == deck.cards().count_of(card) } by {
+    permutation_count_of(cards, deck.cards(), card)
   }
 
   hands
 }
+
+spec fn copies_held(hands: Hands, card: Piece) -> Int { hands.sum(hand => hand.count_of(card)) }
 
 spec fn is_full_deal(hands: Hands, tokens: Tokens) -> Bool {
   every seat in 0..seat_count {

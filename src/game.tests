@@ -47,6 +47,41 @@ test "no card is dealt twice" (seed: Int) {
   }
 }
 
+fn Game.play_short_round(edit self) {
+  @build(0)
+  _ = @challenge()
+}
+
+// A hand that came round again would be known from the last time that it was turned over.
+test "each round has new hands" (seed: Int) {
+  var game = Game.new(seed), deals = List<Hands>()
+  while not game.is_over() {
+    expect not deals.has(game.hands)
+    deals.push(game.hands)
+    game.play_short_round()
+  }
+}
+
+test "every seat gets its fair share of each card, in the first round and the next" {
+  (is_first_round, games) = (each(true, false), 600)
+  var received = Map<(Seat, Piece), Int>()
+  for seed in 0..games {
+    var game = Game.new(seed)
+    if not is_first_round { game.play_short_round() }
+    for seat in 0..seat_count {
+      for card in game.hands[seat] { received.increment((seat, card)) }
+    }
+  }
+
+  cards = deck.cards()
+  for seat in 0..seat_count {
+    for card in cards {
+      fair_share = games * hand_size * cards.count(other => other == card) / cards.size
+      expect fair_share / 2 < (received.get((seat, card)) else 0) < fair_share * 3 / 2
+    }
+  }
+}
+
 test "any moves lead to one winner, within eleven rounds" (seed: Int, choices: u8) {
   var game = Game.new(seed), rng = random.new(choices), rounds = 0
   while not game.is_over() {

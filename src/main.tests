@@ -38,9 +38,14 @@ test "it says so if there's no terminal" {
   expect main() == 1 and Log.lines.any(line => line.contains("can't use the terminal"))
 }
 
-test "--seed chooses the deal" {
+test "a seed that isn't a number is refused" {
+  Env.arguments = ["--seed", "seven"]
+  expect main() == 2
+}
+
+test "--seed chooses the deal, and otherwise chance does" {
   run_as_written()
-  Env.arguments = ["--seed", "1"]
+  if each(true, false) { Env.arguments = ["--seed", "1"] } else { Random.below.answer_next(1) }
   Stdin.after(1s, "\r1   c ")
   Stdin.after(2s, "q")
   expect main() == 0
