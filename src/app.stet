@@ -147,7 +147,7 @@ pub fn App.tick(edit self) {
 pub fn App.start_next_round(edit self) {
   claim never panics
   claim if (old self).stage() is :verdict {
-    steps_left(self) < steps_left(old self)
+    steps_left(self) < steps_left(old self) and old @reveal is some(shown) and @game == shown.next
   } else {
     self == old self
   }
