@@ -1,6 +1,8 @@
 import random
+import ./deck
 import ./game { Game, hand_size }
 import ./helpers { brake, drop, hidden, hill, loop_of, own, seeing }
+import ./piece { Shape }
 import ./sight { History }
 
 test "a computer challenges a track that it knows will fail, if building looks bad" {
@@ -26,6 +28,23 @@ test "a computer challenges a known bluffer where it would trust a stranger" {
   expect choose(seen, 0, :careful) == :build(0)
   seen.histories[1] = History { tried: 4, bluffs: 4 }
   expect choose(seen, 0, :careful) == :challenge
+}
+
+// Counts the challenges to every track of two hidden pieces, with each card as the whole hand.
+fn challenges(temperament: Temperament) -> Int {
+  tracks = Shape.all.flat_map(first => Shape.all.map(second => [hidden(first), hidden(second)]))
+  tracks.sum(track => {
+    deck.cards().count(card => choose(seeing(track, [card]), 0, temperament) is :challenge)
+  })
+}
+
+test "a jumpy computer challenges the most, and a brash one the least" {
+  expect challenges(:brash) < challenges(:careful) < challenges(:jumpy)
+}
+
+test "a brash computer builds the larger of two safe cards" {
+  seen = seeing([], [brake(1), brake(4)])
+  expect choose(seen, 0, :brash) == :build(1) and choose(seen, 0, :careful) == :build(0)
 }
 
 type Strategy = always_build | always_challenge | at_random

@@ -1,4 +1,5 @@
 import ./helpers { hidden, loop_of, own, seeing }
+import ./sight { SeenPiece }
 
 fn is_close(a: F64, b: F64) -> Bool { (a - b).abs() < 1e-9 }
 
@@ -26,6 +27,14 @@ test "past bluffs make a builder's pieces less believable, and honest ones more"
   liar.histories[1] = History { tried: 3, bluffs: 3 }
   honest.histories[1] = History { tried: 3, bluffs: 0 }
   expect chance_to_finish(liar) < chance_to_finish(stranger) < chance_to_finish(honest)
+}
+
+test "a piece is judged by its builder's record, and nobody else's" {
+  (builder, liar) = (each(1..4), each(0..4))
+  stranger = seeing([SeenPiece { ..hidden(:loop), builder }])
+  var known = copy stranger
+  known.histories[liar] = History { tried: 3, bluffs: 3 }
+  expect is_close(chance_to_finish(known), chance_to_finish(stranger)) == (liar != builder)
 }
 
 test "the estimate is between 0 and 1" (shapes: List<Shape>) {

@@ -175,25 +175,32 @@ pub fn Referee.screens_of_run(self) -> List<Text> {
 }
 
 fn Referee.screen_showing(self, turned_over: Int, joints: Int) -> List<Text> {
-  var labels = List<Text>()
-  for at, placed in @track {
-    size = if at < turned_over or placed.builder == 0 { "{placed.piece.size}" } else { "?" }
-    name = placed.piece.shape.name
-    labels.push(if @track.size < 9 { "{name} {size}" } else { "{name[..1].upper_ascii()}{size}" })
-  }
-
   rows: List<Text> = [
     "IT'LL NEVER CLEAR THE LOOP Round {@round}",
     List.filled_by(4, seat => @seat(seat)).join(" "),
     @histories.map(past => "bluffed {past.bluffs} of {past.tried}").join(" "),
     "energy {@energies()[..joints].map(energy => "{energy}").join(" ")}",
-    labels.join(" "),
+    List.filled_by(@track.size, at => @label(at, at < turned_over)).join(" "),
     @track.map(placed => names[placed.builder]).join(" "),
     @news(),
     @consequence(),
     "Sizes: drops 1-5, hills 2-8, brakes 1-4, loops 2-9",
   ]
   (rows + @hand() + [@keys()]).filter(row => not row.is_empty())
+}
+
+fn Referee.label(self, at: Int, is_turned_over: Bool) -> Text {
+  placed = @track[at]
+  size = if is_turned_over or placed.builder == 0 { "{placed.piece.size}" } else { "?" }
+  name = placed.piece.shape.name
+  if @track.size < 9 { "{name} {size}" } else { "{name[..1].upper_ascii()}{size}" }
+}
+
+// What stands out: the player whose turn it is, and a piece that has stopped the marble.
+pub fn Referee.highlights(self) -> List<Text> {
+  passed = @energies().size - 1
+  has_stopped = @phase is :settled and passed < @track.size
+  if has_stopped { [names[@turn], @label(passed, true)] } else { [names[@turn]] }
 }
 
 fn Referee.seat(self, seat: Int) -> Text {

@@ -32,3 +32,19 @@ test "the marble rests over the last energy that's shown" {
   last = column_of(lines[energy_row], Char('0' + u8(joints.size))) else panic("it isn't shown")
   expect lines.filter_map(line => column_of(line, '●')) == [last]
 }
+
+test "each shape has its own picture" {
+  pieces = [hidden(:brake), hidden(:hill), hidden(:drop), hidden(:loop)]
+  expect lines_of(Scene { pieces })[1..5] == [
+    "  ⠈⠳⣄               ⢀⠔⠉⠑⢄              ⢀⣀⣀",
+    "    ⠈⠳⢤⣀ ● ⢰ ⢰  ⡆  ⡠⠋   ⠈⠣⡀          ⢀⠞⠁  ⠙⢆",
+    "       ⠈⠉⠉⠉⠉⠉⠉⠉⠉⠉⠉⠉       ⠈⠉⠙⠒⢤⣀     ⢸     ⢸",
+    "         ┊        ┊        ┊   ⠈⠙⠢⢤⣀⣀⣀⣳⣄⣀⣀⣴⣃⣀⡀",
+  ]
+}
+
+test "a label is in its builder's color" {
+  pieces = List.filled_by(seat_count, seat => SeenPiece { ..hidden(:drop), builder: seat })
+  labels = draw(Scene { pieces }, 80).runs()[label_row].filter(run => run.text.contains("drop"))
+  expect labels.map(run => run.style.color) == [:cyan, :yellow, :magenta, :green]
+}

@@ -119,6 +119,7 @@ fn Table.press(edit self, key: Str) {
   @referee.press(key)
   screen = @terminal.press(key)
   expect wording(screen) == @referee.screen()
+  expect @terminal.highlights() == @referee.highlights()
   @transcript.add(screen)
 }
 
@@ -213,6 +214,25 @@ test "only the player whose turn it is stands out, and then the piece that stopp
   expect terminal.highlights() == ["Max", "loop 6"]
 }
 
+test "the cards are dimmed while they can't be played" {
+  var terminal = start(quiet_round)
+  is_your_turn = each(true, false)
+  _ = terminal.press(if is_your_turn { "1   " } else { "1  " })
+  borders = terminal.frame().runs().flat_map(row => row).filter(run => run.text.contains("╭"))
+  expect not borders.is_empty() and borders.all(run => run.style.dim != is_your_turn)
+}
+
+test "the marble is seen in every column on its way" {
+  var terminal = start(quiet_round), columns = Set<Int>()
+  var screen = terminal.press("1   c")
+  while terminal.state.stage() is :rolling {
+    screen = terminal.wait(playback.tick)
+    columns.extend(screen.lines().filter_map(line => line.char_list().find('●')))
+  }
+
+  expect columns.keys() == List.filled_by(4 * 9 + 1, step => 9 + step)
+}
+
 test "the rules page gives the rules that are played" {
   var terminal = start(quiet_round)
   page = wording(terminal.press("?")).join("\n")
@@ -232,7 +252,7 @@ test "the rules come first, and reading them again pauses the game" {
   before = terminal.press("1")
   expect terminal.press("?").contains("needs its size, and takes just 1")
   _ = terminal.wait(1h)
-  expect terminal.press("?") == before
+  expect terminal.press(each("?", " ", "\r", "\x1b")) == before
 }
 
 test "a terminal that's too small pauses the game" {
