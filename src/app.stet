@@ -222,6 +222,7 @@ pub proof fn screen_never_peeks(one: App, other: App, move: Move) {
   claim one.is_allowed(move) == other.is_allowed(move)
   claim one.is_human_out() == other.is_human_out()
 
+  // The user's view is the only part of a Display that has a card or a size before a challenge.
   game.nobody_peeks(one.game, other.game, human)
 }
 
