@@ -48,25 +48,42 @@ Ada is careful, Max likes a big piece, and Zed is quick to challenge. They all r
 have stopped the marble.
 
 ## What's proved
-- The marble's energy at each joint follows the table above, and it stops at the first piece that
-  it's too slow for, and nowhere else. It never clears a loop with less than the loop needs.
-- A challenge takes one token, from the last builder if the marble stops and from the challenger if
-  it finishes. It takes none from anyone else, and building takes none.
-- A piece that's built leaves its builder's hand and goes on the end of the track, and a challenge
-  runs the marble over exactly the pieces that were built.
-- What the rules show a player doesn't depend on the cards in other hands, or on the sizes of other
-  players' pieces. A computer's choice is a function of that view, its seat and its temperament.
-- After a piece is built, the turn goes to the next player who has tokens. Until just one player has
-  any, there's always a legal move, and no key or computer player makes an illegal one.
+- **The marble.** Its energy at each joint follows the last two columns of the table above, and it
+  stops at the first piece that it's too slow for, and nowhere else. It never clears a loop with
+  less than the loop needs.
+- **Who pays.** A challenge takes one token, from the last builder if the marble stops and from the
+  challenger if it finishes. Within a game, the score that the screen is given changes in no other
+  way, and only when the marble's run ends.
+- **Bluffs.** Each hill, brake and loop that the marble reached goes on its builder's record, and
+  only the one that stopped it counts as a bluff.
+- **No peeking.** The move that a computer plays doesn't depend on which cards other players hold,
+  on the sizes of their pieces, or on the next deal. Nor does anything that the board is drawn from,
+  apart from the track once a challenge has turned it over.
+- **No switching.** The card that you choose leaves your hand and goes on the end of the track, as a
+  computer's does. It stays as it is, and a challenge runs the marble over exactly those pieces.
+- **The deal.** Each player who is still in gets four cards. No deal has more of a card than the
+  deck does.
+- **The game ends.** After a piece is built, the turn goes to the next player who has tokens. Until
+  just one player has any, there's always a legal move, and nobody makes an illegal one. Each move
+  brings the end closer, and there are at most eleven rounds. No move crashes or runs forever.
+
+The proofs stop at `App`, in src/app.stet. They cover the moves that it's asked to make and the
+`Display` that it gives out, but not the code that reads the keys or draws.
 
 ## What's only tested
-- The screen and the keys: that they show the right energies and tokens, and hide rivals' sizes
-  until a challenge.
-- The deal, the count of bluffs, and that a game ends within eleven rounds.
-- The computers' odds, and that they beat a player who doesn't think.
+- The screen and the keys. Whole games are played beside a referee, src/referee.tests, which is a
+  plain second version of the rules. After each key, every word and number on the board has to be
+  what the referee expects, including the cards' small print, the bluff counts and the winner.
+- That the timers move the game on and pause when they should, and that no frame of a run spoils its
+  result.
+- That n can't throw away a game that you could still win.
+- The picture of the track, some of the colors, and the numbers on the page of rules.
+- That the deck has the sizes in the table, that the marble starts with 6, and that each deal is
+  fresh and fair.
+- The computers' odds and temperaments, and that they beat a player who doesn't think.
 
-That each computer is handed its own seat's view is one line of src/app.stet, which has no proof.
-Indexes and sums that the compiler can't prove safe are checked as the game runs.
+In the drawing and in setting up a new game, indexes and sums that the compiler can't prove safe are
+checked as the game runs.
 
 ## Where things are
 | In src/ | What it has |
@@ -74,6 +91,6 @@ Indexes and sums that the compiler can't prove safe are checked as the game runs
 | piece, deck, marble | The pieces, and the marble's run |
 | seats, game, sight | Turns, tokens and challenges, and what each player may know |
 | odds, computer, players | The computer players |
-| app, playback | The state of the interface, and the timing of a run |
+| app, display, playback | The state of the interface, what the screen may know, and the timing of a run |
 | view, board, help, words | The keys, the screens and their text |
 | track, rails, dots | The picture of the track |
