@@ -1,6 +1,6 @@
 // All that the board is drawn from. It holds no Game, so the drawing has no secret to let slip.
 import ./game { Showdown }
-import ./seats { Seat, Tokens, seat_count }
+import ./seats { Seat, Tokens }
 import ./sight { Histories, Sight }
 
 pub type Stage = your_turn | computer_turn | rolling | verdict | game_over
@@ -11,7 +11,7 @@ pub data Display {
   turn: Seat,
   // The user's hand, and the track as they saw it before any challenge.
   seen: Sight,
-  cards_held: [Size; seat_count],
+  cards_held: List<Size>,
   // The user was out when this round began.
   is_watching: Bool,
   // The score doesn't change until the marble has come to rest.

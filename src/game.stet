@@ -1,5 +1,4 @@
 // The rules of play. The hands and the track are private, so only this module knows every size.
-import arrays
 import random
 import ./deck
 import ./marble
@@ -152,10 +151,11 @@ pub proof fn nobody_peeks(one: Game, other: Game, seat: Seat) {
   claim one.seen_by(seat) == other.seen_by(seat)
 }
 
-pub fn Game.cards_held(self) -> [Size; seat_count] {
+pub fn Game.cards_held(self) -> List<Size> {
+  claim result.size == seat_count
   claim every seat in 0..seat_count { result[seat] == @hands[seat].size }
 
-  arrays.map(@hands, hand => hand.size)
+  @hands.map(hand => hand.size)
 }
 
 pub fn Game.is_over(self) -> Bool { seats.winner(@tokens) is not none }

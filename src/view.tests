@@ -134,6 +134,7 @@ fn play_at_random(seed: Int) {
 }
 
 test "every word on the screen agrees with a referee, whatever is pressed" (seed: Int) {
+  set_time_limit(120s)
   play_at_random(seed)
 }
 
