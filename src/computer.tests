@@ -3,7 +3,13 @@ import ./deck
 import ./game { Game, hand_size }
 import ./helpers { brake, drop, hidden, hill, loop_of, own, seeing }
 import ./piece { Shape }
-import ./sight { History }
+import ./sight { History, SeenPiece }
+
+fn record(bluffs: Size, tried: Size) -> History {
+  require bluffs <= tried
+
+  History { tried, bluffs }
+}
 
 test "a computer challenges a track that it knows will fail, if building looks bad" {
   seen = seeing([own(loop_of(9)), hidden(:brake)], [drop(5), hill(2)])
@@ -13,6 +19,34 @@ test "a computer challenges a track that it knows will fail, if building looks b
 test "a computer never challenges a track that can't fail" {
   seen = seeing([hidden(:drop), hidden(:brake)], [loop_of(9)])
   expect choose(seen, 0, each(Temperament.all)) == :build(0)
+}
+
+// Seed 704, round 2. With the only brake 4 in hand, two brakes take 6 at most.
+test "a computer doesn't challenge a track that can't fail, however bad its cards are" {
+  track = [hidden(:brake), SeenPiece { ..hidden(:brake), builder: 2 }]
+  var seen = seeing(track, [hill(6), brake(4), loop_of(4), loop_of(5)])
+  seen.histories = [record(0, 1), record(1, 2), record(0, 0), record(0, 1)]
+  expect choose(seen, 3, each(Temperament.all)) is :build(_)
+}
+
+// Seed 561, round 7. The marble has 5 after the loop, and only one brake 3 is left.
+test "a computer doesn't challenge a track that could only fail with one card used twice" {
+  track = [
+    SeenPiece { ..own(loop_of(5)), builder: 3 },
+    hidden(:brake),
+    SeenPiece { ..hidden(:brake), builder: 2 },
+  ]
+  var seen = seeing(track, [brake(3), brake(4), loop_of(5)])
+  seen.histories = [record(0, 1), record(0, 4), record(2, 7), record(1, 6)]
+  expect choose(seen, 3, each(Temperament.all)) is :build(_)
+}
+
+// Seed 1327, round 9. Both hidden brakes would have to be the deck's only brake 1.
+test "a computer challenges a track that could only finish with one card used twice" {
+  track = [hidden(:loop), own(brake(4)), hidden(:brake), own(drop(1)), hidden(:brake)]
+  var seen = seeing(track, [drop(2), hill(6)])
+  seen.histories = [record(0, 9), record(0, 7), record(2, 8), record(0, 6)]
+  expect choose(seen, 0, each(Temperament.all)) == :challenge
 }
 
 test "a computer opens with a safe card, and keeps its drop" {
