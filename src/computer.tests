@@ -3,6 +3,7 @@ import ./deck
 import ./game { Game, hand_size }
 import ./helpers { brake, drop, hidden, hill, loop_of, own, seeing }
 import ./piece { Shape }
+import ./positions { endings, positions }
 import ./sight { History, SeenPiece }
 
 fn record(bluffs: Size, tried: Size) -> History {
@@ -47,6 +48,33 @@ test "a computer challenges a track that could only finish with one card used tw
   var seen = seeing(track, [drop(2), hill(6)])
   seen.histories = [record(0, 9), record(0, 7), record(2, 8), record(0, 6)]
   expect choose(seen, 0, each(Temperament.all)) == :challenge
+}
+
+// Returns what each computer would do here, if everyone were a stranger, honest or a known bluffer.
+fn every_choice(seen: Sight, seat: Seat) -> List<Move> {
+  [record(0, 0), record(0, 9), record(3, 3)].flat_map(past => {
+    Temperament.all.map(
+      temperament => choose(Sight { ..seen, histories: [past; 4] }, seat, temperament)
+    )
+  })
+}
+
+// A computer that can tell how a challenge would end makes it if it would win, and not otherwise.
+fn expect_no_gamble(seen: Sight, seat: Seat) {
+  possible = endings(seen)
+  if seen.hand.is_empty() or possible.size > 1 { return }
+  for move in every_choice(seen, seat) { expect (move is :challenge) == possible.has(:stop) }
+}
+
+test "a computer acts on what's certain, anywhere in a game" (seed: Int) {
+  for position in positions(seed) {
+    expect_no_gamble(position.seen_by(position.turn), position.turn)
+  }
+}
+
+test "a computer acts on what's certain, on every track of three hidden pieces" {
+  track = [hidden(each(Shape.all)), hidden(each(Shape.all)), hidden(each(Shape.all))]
+  for card in deck.cards() { expect_no_gamble(seeing(track, [card]), 0) }
 }
 
 test "a computer opens with a safe card, and keeps its drop" {
