@@ -90,7 +90,7 @@ checked as the game runs.
 |-|-|
 | piece, deck, marble | The pieces, and the marble's run |
 | seats, game, sight | Turns, tokens and challenges, and what each player may know |
-| odds, computer, players | The computer players |
+| certainty, odds, computer, players | The computer players |
 | app, display, playback | The state of the interface, what the screen may know, and the timing of a run |
 | view, board, help, words | The keys, the screens and their text |
 | track, rails, dots | The picture of the track |

@@ -1,5 +1,6 @@
 // How the computer players choose a move. They're given a Sight and never the Game, so they can't
 // peek.
+import ./certainty { could_finish, could_stop }
 import ./odds { chance_to_finish }
 import ./piece { Piece }
 import ./seats { Seat }
@@ -27,10 +28,22 @@ pub fn choose(seen: Sight, seat: Seat, temperament: Temperament) -> Move uses no
     risk_of_building(seen, seat, card) - appeal(card, temperament)
   }) else return :challenge
 
+  if not seen.track.is_empty() and prefers_challenge(seen, seat, seen.hand[best], temperament) {
+    :challenge
+  } else {
+    :build(best)
+  }
+}
+
+fn prefers_challenge(seen: Sight, seat: Seat, card: Piece, temperament: Temperament) -> Bool {
+  proved require seen.hand.has(card)
+
+  // Estimates and temperament only count when the result is in doubt.
+  if not could_stop(seen) { return false }
+  if not could_finish(seen) { return true }
+
   // A challenge loses just when the marble finishes.
-  is_safer_to_challenge =
-    chance_to_finish(seen) < temperament.suspicion * risk_of_building(seen, seat, seen.hand[best])
-  if not seen.track.is_empty() and is_safer_to_challenge { :challenge } else { :build(best) }
+  chance_to_finish(seen) < temperament.suspicion * risk_of_building(seen, seat, card)
 }
 
 fn appeal(card: Piece, temperament: Temperament) -> F64 {

@@ -1,7 +1,6 @@
 // Estimates whether the marble will finish, from what one player can see.
-import ./deck
 import ./marble
-import ./piece { Energy, Piece, Shape, largest_size }
+import ./piece { Energy, Piece, largest_size }
 import ./sight { History, Sight }
 
 // The chance that the marble is still rolling, for each amount of energy that it might have.
@@ -19,23 +18,13 @@ pub fn chance_to_finish(seen: Sight) -> F64 {
     candidates: List<Piece> = if next.size is some(size) {
       [Piece { shape: next.shape, size }]
     } else {
-      unseen_cards(seen, next.shape)
+      seen.unseen_cards(next.shape)
     }
 
     chances = roll_over(chances, candidates, bluff_weight(seen.histories[next.builder]))
   }
 
   chances.values().sum()
-}
-
-fn unseen_cards(seen: Sight, shape: Shape) -> List<Piece> {
-  var cards = deck.cards().filter(card => card.shape == shape)
-  built = seen.track.filter_map(own => own.size.map(size => Piece { shape: own.shape, size }))
-  for held in seen.hand + built {
-    if cards.find(held) is some(at) { _ = cards.remove(at) }
-  }
-
-  cards
 }
 
 // How likely a player is to build a card that stops the marble, compared with one that doesn't. A

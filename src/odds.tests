@@ -1,4 +1,5 @@
 import ./helpers { hidden, loop_of, own, seeing }
+import ./piece { Shape }
 import ./sight { SeenPiece }
 
 fn is_close(a: F64, b: F64) -> Bool { (a - b).abs() < 1e-9 }
