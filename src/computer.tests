@@ -50,6 +50,22 @@ test "a computer challenges a track that could only finish with one card used tw
   expect choose(seen, 0, each(Temperament.all)) == :challenge
 }
 
+// Seed 32, round 8. The rival has built all four cards, and the marble can't have more than 7.
+test "a computer doesn't bluff when the next player has to challenge" {
+  track = [
+    hidden(:brake),
+    own(brake(4)),
+    hidden(:drop),
+    own(drop(1)),
+    hidden(:brake),
+    own(drop(4)),
+    hidden(:brake),
+  ]
+  var seen = seeing(track, [loop_of(8)])
+  seen.histories = [record(0, 7), record(2, 9), record(1, 7), record(1, 5)]
+  expect choose(seen, 0, each(Temperament.all)) == :challenge
+}
+
 // Returns what each computer would do here, if everyone were a stranger, honest or a known bluffer.
 fn every_choice(seen: Sight, seat: Seat) -> List<Move> {
   [record(0, 0), record(0, 9), record(3, 3)].flat_map(past => {
