@@ -93,6 +93,26 @@ test "a computer acts on what's certain, on every track of three hidden pieces" 
   for card in deck.cards() { expect_no_gamble(seeing(track, [card]), 0) }
 }
 
+// The real game says whether the next player is left with a choice.
+fn is_sure_to_lose(position: Game, move: Move) -> Bool {
+  seat = position.turn
+  :build(card) = move else return not endings(position.seen_by(seat)).has(:stop)
+  var after = copy position
+  after.build(card)
+  not after.can_build(0) and not endings(after.seen_by(seat)).has(:finish)
+}
+
+test "a computer makes a move that's sure to cost a token only if every move is" (seed: Int) {
+  for position in positions(seed) {
+    seen = position.seen_by(position.turn)
+    var legal: List<Move> = List.filled_by(seen.hand.size, card => :build(card))
+    if position.can_challenge() { legal.push(:challenge) }
+    hopeless = legal.filter(move => is_sure_to_lose(position, move))
+    if hopeless.is_empty() or hopeless == legal { continue }
+    expect not every_choice(seen, position.turn).any(move => hopeless.has(move))
+  }
+}
+
 test "a computer opens with a safe card, and keeps its drop" {
   expect choose(seeing([], [drop(3), loop_of(9), brake(2)]), 0, :careful) == :build(2)
 }
