@@ -1,6 +1,7 @@
 // How the computer players choose a move. They're given a Sight and never the Game, so they can't
 // peek.
 import ./certainty { could_finish, could_stop }
+import ./game { hand_size }
 import ./odds { chance_to_finish }
 import ./piece { Piece }
 import ./seats { Seat }
@@ -41,6 +42,8 @@ fn prefers_challenge(seen: Sight, seat: Seat, card: Piece, temperament: Temperam
   // Estimates and temperament only count when the result is in doubt.
   if not could_stop(seen) { return false }
   if not could_finish(seen) { return true }
+  after = after_building(seen, seat, card)
+  if forces_challenge(after) and not could_finish(after) { return true }
 
   // A challenge loses just when the marble finishes.
   chance_to_finish(seen) < temperament.suspicion * risk_of_building(seen, seat, card)
@@ -50,14 +53,23 @@ fn appeal(card: Piece, temperament: Temperament) -> F64 {
   if card.shape is :drop { -price_of_a_drop } else { temperament.swagger * F64(card.size) }
 }
 
-// Building loses if the marble stops and the next player challenges, which is likelier the worse
-// the track looks from outside. So a bluff is worth making when it looks harmless.
+// Building loses if the marble stops and the next player challenges.
 fn risk_of_building(seen: Sight, seat: Seat, card: Piece) -> F64 {
   proved require seen.hand.has(card)
 
   after = after_building(seen, seat, card)
-  chance_of_challenge = 1.0 - chance_to_finish(from_outside(after)).powi(2)
-  (1.0 - chance_to_finish(after)) * chance_of_challenge
+  (1.0 - chance_to_finish(after)) * chance_of_challenge(after)
+}
+
+// A challenge is likelier the worse the track looks from outside. So a bluff is worth making when
+// it looks harmless, and the next player has a choice.
+fn chance_of_challenge(after: Sight) -> F64 {
+  if forces_challenge(after) { 1.0 } else { 1.0 - chance_to_finish(from_outside(after)).powi(2) }
+}
+
+// Turns go round, so the next player has no cards just when every builder has built a whole hand.
+fn forces_challenge(after: Sight) -> Bool {
+  after.track.all(built => after.track.count(other => other.builder == built.builder) == hand_size)
 }
 
 fn after_building(seen: Sight, seat: Seat, card: Piece) -> Sight {

@@ -113,6 +113,26 @@ test "a computer makes a move that's sure to cost a token only if every move is"
   }
 }
 
+test "a computer can tell when the next player has no cards, however many are still in" {
+  var game = Game.new(0)
+  while not game.is_over() {
+    while game.can_build(0) {
+      seat = game.turn
+      game.build(0)
+      expect forces_challenge(game.seen_by(seat)) == not game.can_build(0)
+    }
+
+    _ = game.challenge()
+  }
+}
+
+test "the round's last card is as risky as it's likely to stop the marble" {
+  track = List.filled_by(7, at => if at % 2 == 0 { hidden(:drop) } else { own(brake(at / 2 + 1)) })
+  seen = seeing(track, [loop_of(9)])
+  risk = 1.0 - chance_to_finish(seeing(track + [own(loop_of(9))]))
+  expect 0.0 < risk < 1.0 and risk_of_building(seen, 0, loop_of(9)) == risk
+}
+
 test "a computer opens with a safe card, and keeps its drop" {
   expect choose(seeing([], [drop(3), loop_of(9), brake(2)]), 0, :careful) == :build(2)
 }

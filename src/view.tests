@@ -142,8 +142,12 @@ test "the referee agrees when the user's last token goes with no cards in hand" 
   play_at_random(39)
 }
 
+// A user who follows the referee's advice wins this game. If the computers' play changes, look for
+// another seed that reaches all the screens below.
+const eventful_win = 173
+
 test "the referee agrees on the screens that random keys seldom reach" {
-  var table = sit_down(12)
+  var table = sit_down(eventful_win)
   while not table.referee.is_over() { table.press(table.referee.advice()) }
   for rare in ["You win the game!", "no pieces left", "L? ", "with 0 to spare", "has only 0"] {
     expect table.transcript.contains(rare)
@@ -175,7 +179,7 @@ fn Table.watch_run(edit self) {
 
 test "a game goes on by itself between the user's moves, and no frame spoils a run" {
   // The user wins one of these games, and watches the end of the other.
-  var table = sit_down(each(12, 1))
+  var table = sit_down(each(eventful_win, 1))
   while not table.referee.is_over() {
     key = table.referee.advice()
     if key != " " {
