@@ -179,7 +179,8 @@ fn Table.watch_run(edit self) {
 
 test "a game goes on by itself between the user's moves, and no frame spoils a run" {
   // The user wins one of these games, and watches the end of the other.
-  var table = sit_down(each(eventful_win, 1))
+  (seed, ending) = each((eventful_win, "You win the game!"), (2, "You're out, and watching."))
+  var table = sit_down(seed)
   while not table.referee.is_over() {
     key = table.referee.advice()
     if key != " " {
@@ -197,6 +198,8 @@ test "a game goes on by itself between the user's moves, and no frame spoils a r
     table.referee.press(" ")
     expect wording(table.terminal.screen()) == table.referee.screen()
   }
+
+  expect table.terminal.screen().contains(ending)
 }
 
 // Returns the texts that stand out in reverse colors.
