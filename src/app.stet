@@ -4,7 +4,7 @@ import ./display { Display, Stage }
 import ./game { Game, Showdown, is_settled, keeps_track, look_alike, moves_left }
 import ./playback
 import ./players { human, player }
-import ./seats { has_paid, seat_count, starting_tokens }
+import ./seats { Seat, has_paid, seat_count, starting_tokens }
 import ./sight { Sight }
 
 // After a challenge, the old round stays on the screen until the user moves on to `next`.
@@ -27,6 +27,10 @@ pub type App {
   claim every method except [start_new_game] { keeps_score((old self).display(), @display()) }
   // Until the next round, a piece that's on the track stays as it was built.
   claim every method except [start_new_game, start_next_round] { keeps_track(old @game, @game) }
+  // Nothing else makes a move for anyone, or takes one back.
+  claim every method except [play_human, hurry, play, start_next_round, start_new_game] {
+    @game == old @game and @reveal?.showdown == (old @reveal)?.showdown
+  }
   // Nothing sets the game back.
   claim every method except [start_new_game] { 0 <= steps_left(self) <= steps_left(old self) }
 
@@ -106,19 +110,20 @@ pub fn App.play_human(edit self, move: Move) {
   claim if was_allowed { steps_left(self) < steps_left(old self) } else { self == old self }
   claim if was_allowed and move is :challenge { @stage() is :rolling }
   claim if was_allowed and move is :build(card) {
-    @stage() is :computer_turn and has_built((old self).display().seen, card, @display().seen)
+    @stage() is :computer_turn
+      and has_built(human, (old self).display().seen, card, @display().seen)
   }
 
   if @is_allowed(move) { @play(move) }
 }
 
-// The card that the user saw at this position has gone from their hand to the end of the track.
-spec fn has_built(before: Sight, card: Int, after: Sight) -> Bool {
+// The card that this player saw at this position has gone from their hand to the end of the track.
+spec fn has_built(seat: Seat, before: Sight, card: Int, after: Sight) -> Bool {
   0 <= card < before.hand.size
     and after.hand == before.hand.without(card)
     and after.track.size == before.track.size + 1
     and after.track.last() is some(built)
-    and built.builder == human
+    and built.builder == seat
     and built.shape == before.hand[card].shape
     and built.size == some(before.hand[card].size)
 }
@@ -132,6 +137,17 @@ pub fn App.hurry(edit self) {
   } else {
     // It never moves for the user.
     @game == old @game and @stage() == (old self).stage()
+  }
+
+  // A computer makes just one move, which is a challenge or one of its own cards.
+  spec seat = old @game.turn
+  claim if (old self).stage() is :computer_turn {
+    match computer_move(old @game) {
+      :build(card) => {
+        @reveal is none and has_built(seat, (old @game).seen_by(seat), card, @game.seen_by(seat))
+      }
+      :challenge => @stage() is :rolling and @game == old @game
+    }
   }
 
   if @stage() is :computer_turn { return @play(computer_move(@game)) }
