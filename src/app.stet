@@ -1,7 +1,7 @@
 // The state of the interface, and what the user and the passing of time can do to it.
 import ./computer { Move }
 import ./display { Display, Stage }
-import ./game { Game, Showdown, is_settled, keeps_track, look_alike, moves_left }
+import ./game { Game, Showdown, is_recorded, is_settled, keeps_track, look_alike, moves_left }
 import ./playback
 import ./players { human, player }
 import ./seats { Seat, has_paid, seat_count, starting_tokens }
@@ -43,7 +43,9 @@ spec fn steps_left(state: App) -> Int {
 
 spec fn keeps_score(before: Display, after: Display) -> Bool {
   if before.stage is :rolling and after.stage is not :rolling {
-    before.showdown is some(showdown) and has_paid(before.tokens, showdown.loser, after.tokens)
+    before.showdown is some(showdown)
+      and has_paid(before.tokens, showdown.loser, after.tokens)
+      and is_recorded(before.histories, showdown, after.histories)
   } else {
     after.tokens == before.tokens and after.histories == before.histories
   }
@@ -68,6 +70,13 @@ fn App.scored_game(self) -> read Game {
 }
 
 pub fn App.display(self) -> Display {
+  // The rules are proved of the game, so the screen mustn't be told anything else.
+  claim result.turn == @game.turn and result.cards_held == @game.cards_held()
+  claim result.seen == @game.seen_by(human) and result.showdown == @reveal?.showdown
+  claim if @reveal is none {
+    result.tokens == @game.tokens and result.histories == @game.histories
+  }
+
   Display {
     stage: @stage(),
     round: seat_count * starting_tokens - @game.tokens.sum() + 1,

@@ -267,7 +267,7 @@ fn record_bluffs(edit histories: Histories, showdown: Showdown) {
 
 // Each obstacle that the marble reached goes on its builder's record, and the one that stopped it
 // is the only bluff.
-spec fn is_recorded(before: Histories, showdown: Showdown, after: Histories) -> Bool {
+pub spec fn is_recorded(before: Histories, showdown: Showdown, after: Histories) -> Bool {
   passed = showdown.joints.size - 1
   has_stopped = 0 <= passed < showdown.track.size
   reached = if has_stopped { showdown.track[..passed + 1] } else { showdown.track[..] }
