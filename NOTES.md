@@ -6,8 +6,13 @@
 - **How do hills and brakes differ?** The spec gives a rule only for loops. Here every obstacle
   needs its size. A brake keeps all of that, a hill keeps half, and a loop keeps 1.
 - **How many of the four players are people?** One. A shared screen couldn't hide a second hand.
-- **What is a past bluff?** A piece that stopped the marble when the track was turned over.
+- **What is a past bluff?** A piece that stopped the marble when the track was turned over. In about
+  half of the runs that stop, that isn't the last builder's piece, so the player who pays gets no
+  bluff on their record. It could instead be the last builder's claim that proved false.
 - **Are the shapes in a hand public?** No. A shape is seen once it's on the track.
+- **Should the computers' odds be exact?** They're exact about what's certain, and otherwise let two
+  hidden pieces be the same card. That's off by more than 5 points in about 1 position in 100, and
+  has been off by 45. Counting every deal would be slower, and would change how they play.
 
 ## Rules that must always hold
 1. **The marble obeys the numbers.** It clears a loop only if it arrives with at least the loop's
@@ -31,6 +36,9 @@
 - A marble with no energy left still rolls on to the next piece, or finishes.
 - The last builder pays even if an earlier player's piece stopped the marble, but the bluff goes on
   that earlier player's record. Pieces that the marble never reached aren't counted.
+- Whatever its temperament, a computer challenges a track that it can tell will stop, and never
+  chooses a move that's sure to cost it a token while it has another. It knows that the round's last
+  card will be challenged.
 - Once you're out, the computers play on, and you see no sizes until each challenge.
 - The game is paused while the rules are open or the terminal is too small.
 - On a track of nine pieces or more, a label is an initial and a size, such as `L7` for a loop.

@@ -61,7 +61,9 @@ have stopped the marble.
   apart from the track once a challenge has turned it over.
 - **No switching.** The card that you choose leaves your hand and goes on the end of the track, as a
   computer's does. It stays as it is, and a challenge runs the marble over exactly those pieces.
-- **The deal.** Each player who is still in gets four cards. No deal has more of a card than the
+- **Nobody moves for you.** A computer makes one move on its own turn. Waiting, hurrying and reading
+  the rules never build or challenge in your name.
+- **The deal.** Each player who is still in gets a full hand. No deal has more of a card than the
   deck does.
 - **The game ends.** After a piece is built, the turn goes to the next player who has tokens. Until
   just one player has any, there's always a legal move, and nobody makes an illegal one. Each move
@@ -76,11 +78,13 @@ The proofs stop at `App`, in src/app.stet. They cover the moves that it's asked 
   what the referee expects, including the cards' small print, the bluff counts and the winner.
 - That the timers move the game on and pause when they should, and that no frame of a run spoils its
   result.
-- That n can't throw away a game that you could still win.
+- That n can't throw away a game that you could still win, and that it starts a fresh one.
 - The picture of the track, some of the colors, and the numbers on the page of rules.
-- That the deck has the sizes in the table, that the marble starts with 6, and that each deal is
-  fresh and fair.
+- That the deck has the sizes in the table, that a hand is four cards, that the marble starts with 6,
+  and that each deal is fresh and fair.
 - The computers' odds and temperaments, and that they beat a player who doesn't think.
+- That a computer takes a challenge that's sure to win, and avoids a move that's sure to lose. Its
+  moves are checked against src/positions.tests, which tries every card that it hasn't seen.
 
 In the drawing and in setting up a new game, indexes and sums that the compiler can't prove safe are
 checked as the game runs.
