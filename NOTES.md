@@ -1,18 +1,7 @@
 # Notes
 
 ## Open questions
-- **Is a loop's printed requirement public?** The spec says that only a piece's owner knows its
-  size, so the requirement is taken to be the loop's size, and is hidden until a challenge.
-- **How do hills and brakes differ?** The spec gives a rule only for loops. Here every obstacle
-  needs its size. A brake keeps all of that, a hill keeps half, and a loop keeps 1.
-- **How many of the four players are people?** One. A shared screen couldn't hide a second hand.
-- **What is a past bluff?** A piece that stopped the marble when the track was turned over. In about
-  half of the runs that stop, that isn't the last builder's piece, so the player who pays gets no
-  bluff on their record. It could instead be the last builder's claim that proved false.
-- **Are the shapes in a hand public?** No. A shape is seen once it's on the track.
-- **Should the computers' odds be exact?** They're exact about what's certain, and otherwise let two
-  hidden pieces be the same card. That's off by more than 5 points in about 1 position in 100, and
-  has been off by 45. Counting every deal would be slower, and would change how they play.
+None.
 
 ## Rules that must always hold
 1. **The marble obeys the numbers.** It clears a loop only if it arrives with at least the loop's
@@ -20,26 +9,45 @@
    is the whole number that it really has there.
 2. **The one who was wrong pays.** A challenge costs the last builder one token if the marble
    stops, and the challenger one if it finishes. Nobody loses a token in any other way.
-3. **Nobody peeks.** Until a challenge, neither my screen nor a computer player knows the size of
-   anyone else's piece. Computers go by their own cards, the visible shapes and past bluffs alone.
+3. **Nobody peeks.** While two or more people are in, the screen gives away nothing of a hand or a
+   hidden size, except a person's own, on their own turn, after they've pressed s. With one person
+   in, it gives away only theirs. Wherever they sit, computers go by their own cards, the visible
+   shapes and past bluffs alone.
 4. **Nobody switches a piece.** What I build leaves my hand, goes on the end of the track, and is
    the same piece when it's turned over.
 5. **The game never gets stuck.** Turns go round the players who still have tokens, whoever has
    the turn has a move, and the game ends with one winner.
+6. **Nobody moves for a person.** In a covered round, they build or challenge only while their own
+   cards are showing.
 
 ## Other rules
-- You start the first round. The loser starts each later one, or the next player if the loser is
-  out.
+- A loop's requirement is its size, and is hidden like any other.
+- Every obstacle needs its size. A brake keeps all of that, a hill keeps half, and a loop keeps 1.
+- Hands are private, shapes included. Cards that were never built are never shown to anyone else.
+- The first seat starts the first round. The loser starts each later one, or the next player if the
+  loser is out.
+- A seed deals the same cards to the same seats, whoever sits there. Colors go with the seats too.
+- A computer is always written Ada, Max or Zed. A person's name is shown as it was typed, and the
+  commentary uses it. Only the player of a game without `--seats` is "You".
+- A name is cut to five letters in the row of seats. Under a piece it's cut to leave a gap, but
+  never below three letters. The commentary gives it in full.
+- Whether a round is covered depends on who was in when it began, up to the end of its verdict.
+- In a covered round, s works only on a person's turn, and 1 to 4 and c only after it, even for a
+  person with no cards. The board is covered again when they move, press s again, open the rules or
+  make the terminal too small. Only the move ends their turn.
+- The run and the verdict of a covered round show no hand, and every size starts as "?".
 - Hands aren't refilled during a round, so a player with no cards has to challenge. An empty track
   can't be challenged.
 - Every round is dealt from the whole deck, shuffled again.
 - A marble with no energy left still rolls on to the next piece, or finishes.
-- The last builder pays even if an earlier player's piece stopped the marble, but the bluff goes on
-  that earlier player's record. Pieces that the marble never reached aren't counted.
+- A bluff belongs to the piece that stopped the marble. So the last builder may pay while an earlier
+  player gets the bluff on their record. Pieces that the marble never reached aren't counted.
 - Whatever its temperament, a computer challenges a track that it can tell will stop, and never
   chooses a move that's sure to cost it a token while it has another. It knows that the round's last
   card will be challenged.
-- Once you're out, the computers play on, and you see no sizes until each challenge.
+- The computers' odds needn't be exact while the result is in doubt.
+- Once every person is out, the computers play on, and no sizes are shown until each challenge.
 - The game is paused while the rules are open or the terminal is too small.
 - On a track of nine pieces or more, a label is an initial and a size, such as `L7` for a loop.
-- A new game takes the next seed, and forgets past bluffs. Nothing is saved, and q doesn't ask first.
+- A new game keeps the seats, takes the next seed, and forgets past bluffs. Nothing is saved, and q
+  doesn't ask first.
