@@ -3,7 +3,7 @@ import ./computer { Move }
 import ./display { Display, Stage }
 import ./game { Game, Showdown, is_recorded, is_settled, keeps_track, look_alike, moves_left }
 import ./playback
-import ./players { human, player }
+import ./players { Players, human }
 import ./seats { Seat, has_paid, seat_count, starting_tokens }
 import ./sight { Sight }
 
@@ -15,6 +15,7 @@ fn Reveal.has_ended(self) -> Bool { @ticks >= playback.duration(@showdown) }
 // The games are private, so that the screen can't ask for another player's view.
 pub type App {
   seed: Int,
+  players: Players,
   game: Game,
   reveal: Reveal? = none,
   pub readonly is_reading_rules: Bool = true,
@@ -31,6 +32,8 @@ pub type App {
   claim every method except [play_human, hurry, play, start_next_round, start_new_game] {
     @game == old @game and @reveal?.showdown == (old @reveal)?.showdown
   }
+  // Nobody changes seats, even for a new game.
+  claim every method { @players == old @players }
   // Nothing sets the game back.
   claim every method except [start_new_game] { 0 <= steps_left(self) <= steps_left(old self) }
 
@@ -51,7 +54,7 @@ spec fn keeps_score(before: Display, after: Display) -> Bool {
   }
 }
 
-pub fn App.new(seed: Int) -> App { App { seed, game: Game.new(seed) } }
+pub fn App.new(seed: Int, players: Players) -> App { App { seed, players, game: Game.new(seed) } }
 
 pub fn App.stage(self) -> Stage {
   shown = @reveal else return if @game.turn == human { :your_turn } else { :computer_turn }
@@ -71,6 +74,7 @@ fn App.scored_game(self) -> read Game {
 
 pub fn App.display(self) -> Display {
   // The rules are proved of the game, so the screen mustn't be told anything else.
+  claim result.players == @players
   claim result.turn == @game.turn and result.cards_held == @game.cards_held()
   claim result.seen == @game.seen_by(human) and result.showdown == @reveal?.showdown
   claim if @reveal is none {
@@ -78,6 +82,7 @@ pub fn App.display(self) -> Display {
   }
 
   Display {
+    players: @players,
     stage: @stage(),
     round: seat_count * starting_tokens - @game.tokens.sum() + 1,
     turn: @game.turn,
@@ -151,7 +156,7 @@ pub fn App.hurry(edit self) {
   // A computer makes just one move, which is a challenge or one of its own cards.
   spec seat = old @game.turn
   claim if (old self).stage() is :computer_turn {
-    match computer_move(old @game) {
+    match (old self).computer_move() {
       :build(card) => {
         @reveal is none and has_built(seat, (old @game).seen_by(seat), card, @game.seen_by(seat))
       }
@@ -159,7 +164,7 @@ pub fn App.hurry(edit self) {
     }
   }
 
-  if @stage() is :computer_turn { return @play(computer_move(@game)) }
+  if @stage() is :computer_turn { return @play(@computer_move()) }
   if edit @reveal is some(shown) { shown.ticks = playback.duration(shown.showdown) }
 }
 
@@ -185,14 +190,14 @@ pub fn App.open_rules(edit self) { @is_reading_rules = true }
 pub fn App.close_rules(edit self) { @is_reading_rules = false }
 
 pub fn App.start_new_game(edit self) {
-  self = App { ..App.new(@seed +% 1), is_reading_rules: false }
+  self = App { ..App.new(@seed +% 1, @players), is_reading_rules: false }
 }
 
-fn computer_move(current: Game) -> Move {
-  claim if not current.is_over() { is_legal(current, result) }
+fn App.computer_move(self) -> Move {
+  claim is_legal(@game, result)
 
-  temperament = player(current.turn).temperament else panic("it's a computer's turn")
-  computer.choose(current.seen_by(current.turn), current.turn, temperament)
+  temperament = @players[@game.turn].temperament else panic("it's a computer's turn")
+  computer.choose(@game.seen_by(@game.turn), @game.turn, temperament)
 }
 
 fn App.play(edit self, move: Move) {
@@ -222,7 +227,7 @@ pub proof fn the_game_goes_on(state: App) {
 // look alike from its seat: it challenges in both, or builds the same card in both.
 pub fn computers_never_peek(edit one: App, edit other: App) -> Bool {
   proved require one.stage() is :computer_turn and other.stage() is :computer_turn
-  proved require one.game.turn == other.game.turn
+  proved require one.players == other.players and one.game.turn == other.game.turn
   proved require look_alike(one.game, other.game, one.game.turn)
 
   claim result
@@ -238,6 +243,7 @@ pub fn computers_never_peek(edit one: App, edit other: App) -> Bool {
 // The screen is given the same answers in any two games that look alike to the user. A challenge
 // adds what it turned up, but not the cards that were never built or the next deal.
 pub proof fn screen_never_peeks(one: App, other: App, move: Move) {
+  require one.players == other.players
   require look_alike(one.game, other.game, human)
   require one.game.turn == other.game.turn and one.game.tokens == other.game.tokens
   require one.game.cards_held() == other.game.cards_held()

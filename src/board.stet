@@ -4,7 +4,7 @@ import ./deck
 import ./display { Display }
 import ./piece { Piece, Shape }
 import ./playback
-import ./players { human, player }
+import ./players { color, human }
 import ./seats { Seat, seat_count, starting_tokens }
 import ./track
 import ./words
@@ -41,12 +41,14 @@ pub fn draw(edit frame: Frame, shown: Display) {
 }
 
 fn scene(shown: Display) -> track.Scene {
-  showdown = shown.showdown else return track.Scene { pieces: shown.seen.track }
+  showdown = shown.showdown
+    else return track.Scene { players: shown.players, pieces: shown.seen.track }
   now = playback.progress(showdown, shown.ticks)
 
   var pieces = shown.seen.track
   for at in 0..now.turned_over { pieces[at].size = showdown.track[at].piece.size }
   track.Scene {
+    players: shown.players,
     pieces,
     joints: showdown.joints[..now.joint + 1],
     along: now.along,
@@ -57,10 +59,10 @@ fn scene(shown: Display) -> track.Scene {
 fn draw_seat(edit frame: Frame, shown: Display, seat: Seat) {
   tokens = shown.tokens[seat]
   history = shown.histories[seat]
-  style = Style { color: player(seat).color, bold: tokens > 0, dim: tokens == 0 }
+  style = Style { color: color(seat), bold: tokens > 0, dim: tokens == 0 }
   left = seat * slot_width
 
-  frame.put(left, seats_row, " {player(seat).name} ", Style {
+  frame.put(left, seats_row, " {shown.players[seat].name} ", Style {
     ..style,
     reverse: shown.turn == seat,
   })
@@ -81,7 +83,7 @@ fn size_range(shape: Shape) -> Text {
 }
 
 fn draw_card(edit frame: Frame, at: Size, card: Piece, is_playable: Bool) {
-  border = Style { color: player(human).color, dim: not is_playable }
+  border = Style { color: color(human), dim: not is_playable }
   (left, inside) = (at * slot_width, slot_width - 2)
 
   frame.put(left, hand_row, "╭─[{at + 1}]{"─".repeat(inside - 4)}╮", border)

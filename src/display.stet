@@ -1,11 +1,13 @@
 // All that the board is drawn from. It holds no Game, so the drawing has no secret to let slip.
 import ./game { Showdown }
+import ./players { Players }
 import ./seats { Seat, Tokens }
 import ./sight { Histories, Sight }
 
 pub type Stage = your_turn | computer_turn | rolling | verdict | game_over
 
 pub data Display {
+  players: Players,
   stage: Stage,
   round: Int,
   turn: Seat,

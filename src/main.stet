@@ -7,6 +7,7 @@ import screen_io { ScreenIo }
 import terminal
 import extra/term_ui as ui
 import ./app { App }
+import ./players
 import ./view
 
 // A bluffing game about a marble run.
@@ -35,7 +36,7 @@ fn run_on_screen(edit state: App) -> ui.Ending {
 
 fn main() -> u8 {
   options = cli.read<Options>("never-clear") catch e { return cli.report(e) }
-  var state = App.new(options.seed else Random.below(Int.max_value()))
+  var state = App.new(options.seed else Random.below(Int.max_value()), players.solo)
   ending = run_on_screen(edit state) catch e {
     return io.report(1, "never-clear: can't use the terminal: {e}")
   }

@@ -1,16 +1,30 @@
 // Who sits in each seat.
 import extra/tui { Color }
 import ./computer { Temperament }
-import ./seats { Seat }
+import ./seats { Seat, seat_count }
 
 pub const human: Seat = 0
 
-// A name has three letters, so that it fits under the narrowest piece.
-pub data Player { name: Str, color: Color, temperament: Temperament? }
+// Only a computer has a temperament.
+pub data Player { name: Text, temperament: Temperament? = none }
 
-pub table player(seat: Seat) -> Player {
-  0 => Player { name: "You", color: :cyan, temperament: none }
-  1 => Player { name: "Ada", color: :yellow, temperament: :careful }
-  2 => Player { name: "Max", color: :magenta, temperament: :brash }
-  3 => Player { name: "Zed", color: :green, temperament: :jumpy }
+pub type Players = [Player; seat_count]
+
+const you = Player { name: "You" }
+
+const computers = [
+  Player { name: "Ada", temperament: :careful },
+  Player { name: "Max", temperament: :brash },
+  Player { name: "Zed", temperament: :jumpy },
+]
+
+pub const solo: Players = [you, computers[0], computers[1], computers[2]]
+
+pub fn Player.is_you(self) -> Bool { self == you }
+
+pub table color(seat: Seat) -> Color {
+  0 => :cyan
+  1 => :yellow
+  2 => :magenta
+  3 => :green
 }

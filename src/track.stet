@@ -3,11 +3,12 @@ import extra/tui { Color, Frame, Style }
 import ./dots { Dots, Point, cell_height, cell_width }
 import ./marble
 import ./piece { Energy }
-import ./players { player }
+import ./players { Players, color }
 import ./rails { Rail }
 import ./sight { SeenPiece }
 
 pub data Scene {
+  players: Players,
   pieces: List<SeenPiece>,
   // The energy at each joint that the marble has reached so far.
   joints: List<Energy> = [marble.launch_energy],
@@ -19,7 +20,7 @@ pub data Scene {
 fn Scene.is_stopper(self, at: Size) -> Bool { @has_stopped and at == @joints.size - 1 }
 
 fn Scene.color_of(self, at: Size) -> Color {
-  if @is_stopper(at) { :red } else { player(@pieces[at].builder).color }
+  if @is_stopper(at) { :red } else { color(@pieces[at].builder) }
 }
 
 const picture_rows = 8
@@ -121,7 +122,7 @@ fn draw_labels(edit frame: Frame, scene: Scene, at: Size, width: Int) {
   size = if seen.size is some(known) { "{known}" } else { "?" }
   name = seen.shape.name
   label = if width > "brake 1".size { "{name} {size}" } else { "{name[..1].upper_ascii()}{size}" }
-  builder = player(seen.builder)
+  builder = scene.players[seen.builder]
 
   middle = left_margin + at * width + (width + 1) / 2
   style = Style {
@@ -131,5 +132,5 @@ fn draw_labels(edit frame: Frame, scene: Scene, at: Size, width: Int) {
   }
 
   frame.put(middle - label.size / 2, label_row, label, style)
-  frame.put(middle - 1, builder_row, builder.name, Style { color: builder.color, dim: true })
+  frame.put(middle - 1, builder_row, builder.name, Style { color: color(seen.builder), dim: true })
 }

@@ -1,6 +1,7 @@
 import ./game { hand_size }
 import ./helpers { hidden, own }
 import ./piece { Piece, PieceSize, Shape }
+import ./players { solo }
 import ./seats { seat_count }
 
 fn lines_of(scene: Scene) -> List<Text> { draw(scene, 80).text().lines().map(line => copy line) }
@@ -11,14 +12,15 @@ test "the picture and its colors are the same whatever the sizes are" (
 ) {
   built = cards.first_items(seat_count * hand_size)
   resized = built.map(card => Piece { ..card, size })
-  expect draw(Scene { pieces: built.map(own) }, 80).runs()[..picture_rows]
-    == draw(Scene { pieces: resized.map(own) }, 80).runs()[..picture_rows]
+  expect draw(Scene { players: solo, pieces: built.map(own) }, 80).runs()[..picture_rows]
+    == draw(Scene { players: solo, pieces: resized.map(own) }, 80).runs()[..picture_rows]
 }
 
 test "every joint and label of a track is in view, up to the longest" {
   length = each(1..=seat_count * hand_size)
   joints: List<Energy> = List.filled_by(length + 1, at => 10 + at)
-  lines = lines_of(Scene { pieces: List.filled(length, hidden(each(Shape.all))), joints })
+  lines =
+    lines_of(Scene { players: solo, pieces: List.filled(length, hidden(each(Shape.all))), joints })
   expect lines[energy_row].words().list()[1..].join(" ") == joints.map(n => "{n}").join(" ")
   expect lines[label_row].count("?") == length and lines[builder_row].count("Ada") == length
 }
@@ -28,14 +30,14 @@ fn column_of(line: Str, mark: Char) -> Int? { line.char_list().find(mark) }
 test "the marble rests over the last energy that's shown" {
   pieces = [hidden(:drop), hidden(:hill), hidden(:brake), hidden(:loop)]
   joints: List<Energy> = List.filled_by(each(1..=5), at => at + 1)
-  lines = lines_of(Scene { pieces, joints, has_stopped: true })
+  lines = lines_of(Scene { players: solo, pieces, joints, has_stopped: true })
   last = column_of(lines[energy_row], Char('0' + u8(joints.size))) else panic("it isn't shown")
   expect lines.filter_map(line => column_of(line, '●')) == [last]
 }
 
 test "each shape has its own picture" {
   pieces = [hidden(:brake), hidden(:hill), hidden(:drop), hidden(:loop)]
-  expect lines_of(Scene { pieces })[1..5] == [
+  expect lines_of(Scene { players: solo, pieces })[1..5] == [
     "  ⠈⠳⣄               ⢀⠔⠉⠑⢄              ⢀⣀⣀",
     "    ⠈⠳⢤⣀ ● ⢰ ⢰  ⡆  ⡠⠋   ⠈⠣⡀          ⢀⠞⠁  ⠙⢆",
     "       ⠈⠉⠉⠉⠉⠉⠉⠉⠉⠉⠉⠉       ⠈⠉⠙⠒⢤⣀     ⢸     ⢸",
@@ -45,6 +47,8 @@ test "each shape has its own picture" {
 
 test "a label is in its builder's color" {
   pieces = List.filled_by(seat_count, seat => SeenPiece { ..hidden(:drop), builder: seat })
-  labels = draw(Scene { pieces }, 80).runs()[label_row].filter(run => run.text.contains("drop"))
+  labels = draw(Scene { players: solo, pieces }, 80)
+    .runs()[label_row]
+    .filter(run => run.text.contains("drop"))
   expect labels.map(run => run.style.color) == [:cyan, :yellow, :magenta, :green]
 }

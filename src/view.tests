@@ -1,13 +1,13 @@
 // A Session runs the view with no terminal.
 import random
 import extra/tui { Frame }
-import ./players { human }
+import ./players { human, solo }
 import ./referee { Referee }
 
 type Terminal { state: App, session: ui.Session }
 
 fn start(seed: Int) -> Terminal {
-  var terminal = Terminal { state: App.new(seed), session: ui.Session.new((80, 24)) }
+  var terminal = Terminal { state: App.new(seed, solo), session: ui.Session.new((80, 24)) }
   _ = terminal.press("\r")
   terminal
 }
@@ -255,7 +255,7 @@ test "the rules page gives the rules that are played" {
 }
 
 test "the rules come first, and reading them again pauses the game" {
-  expect App.new(0).is_reading_rules
+  expect App.new(0, solo).is_reading_rules
   var terminal = start(quiet_round)
   before = terminal.press("1")
   expect terminal.press("?").contains("needs its size, and takes just 1")

@@ -2,15 +2,17 @@
 import ./display { Display }
 import ./game { Showdown }
 import ./piece { Piece }
-import ./players { human, player }
-import ./seats { Seat, Tokens }
-import ./sight { Sight }
+import ./players { Player, Players, human }
+import ./seats { Tokens }
 
 // Returns what has just happened, and what follows from it.
 pub fn commentary(shown: Display) -> (Text, Text) {
-  showdown = shown.showdown else return (last_move(shown.seen), prompt(shown.seen, shown.turn))
-  if shown.stage is :rolling { return (accusation(showdown), taunt(showdown)) }
-  (outcome(showdown), penalty(showdown, shown.tokens))
+  showdown = shown.showdown else return (last_move(shown), prompt(shown))
+  if shown.stage is :rolling {
+    return (accusation(shown.players, showdown), taunt(showdown))
+  }
+
+  (outcome(shown.players, showdown), penalty(shown.players, showdown, shown.tokens))
 }
 
 pub fn effect(card: Piece) -> Text {
@@ -19,33 +21,35 @@ pub fn effect(card: Piece) -> Text {
 }
 
 // Gives "You build" or "Ada builds".
-fn does(seat: Seat, verb: Str) -> Text {
-  "{player(seat).name} {verb}{if seat == human { "" } else { "s" }}"
+fn does(player: Player, verb: Str) -> Text {
+  "{player.name} {verb}{if player.is_you() { "" } else { "s" }}"
 }
 
-fn whose(seat: Seat) -> Text {
-  if seat == human { "Your" } else { "{player(seat).name}'s" }
+fn whose(player: Player) -> Text {
+  if player.is_you() { "Your" } else { "{player.name}'s" }
 }
 
-fn last_move(seen: Sight) -> Text {
-  last = seen.track.last() else return "A new track, and new hands all round."
-  "{does(last.builder, "add")} a {last.shape.name}: \"It'll make it.\""
+fn last_move(shown: Display) -> Text {
+  last = shown.seen.track.last() else return "A new track, and new hands all round."
+  "{does(shown.players[last.builder], "add")} a {last.shape.name}: \"It'll make it.\""
 }
 
-fn prompt(seen: Sight, turn: Seat) -> Text {
-  if turn != human { return "{player(turn).name} is thinking..." }
-  last = seen.track.last() else return "Your turn. Build the first piece."
-  rival = player(last.builder).name
-  if seen.hand.is_empty() {
+fn prompt(shown: Display) -> Text {
+  player = shown.players[shown.turn]
+  if shown.turn != human { return "{player.name} is thinking..." }
+  last = shown.seen.track.last() else return "Your turn. Build the first piece."
+  rival = shown.players[last.builder].name
+  if shown.seen.hand.is_empty() {
     return "You have no pieces left, so you must challenge {rival}."
   }
 
   "Your turn. Build a piece, or challenge {rival}."
 }
 
-fn accusation(showdown: Showdown) -> Text {
-  accused = if showdown.builder == human { "you" } else { player(showdown.builder).name }
-  "{does(showdown.challenger, "challenge")} {accused}."
+fn accusation(players: Players, showdown: Showdown) -> Text {
+  builder = players[showdown.builder]
+  accused = if builder.is_you() { "you" } else { builder.name[..] }
+  "{does(players[showdown.challenger], "challenge")} {accused}."
 }
 
 // This goes by shapes alone, so that it doesn't give the result away.
@@ -54,24 +58,24 @@ fn taunt(showdown: Showdown) -> Text {
   if has_loop { "\"It'll never clear the loop!\"" } else { "\"It'll never make it!\"" }
 }
 
-fn outcome(showdown: Showdown) -> Text {
+fn outcome(players: Players, showdown: Showdown) -> Text {
   energy = showdown.joints[showdown.joints.size - 1]
   bluff = showdown.stopper() else return "The marble makes it, with {energy} to spare!"
-  name = "{whose(bluff.builder)} {bluff.piece.shape.name}"
+  name = "{whose(players[bluff.builder])} {bluff.piece.shape.name}"
   "{name} needs {bluff.piece.requirement()}, and the marble has only {energy}!"
 }
 
-fn penalty(showdown: Showdown, tokens_left: Tokens) -> Text {
-  loser = showdown.loser
-  mistake = if loser == showdown.builder { "built last" } else { "doubted it" }
-  loss = if tokens_left[loser] > 0 {
+fn penalty(players: Players, showdown: Showdown, tokens_left: Tokens) -> Text {
+  loser = players[showdown.loser]
+  mistake = if showdown.loser == showdown.builder { "built last" } else { "doubted it" }
+  loss = if tokens_left[showdown.loser] > 0 {
     "a token"
   } else {
-    "{if loser == human { "your" } else { "their" }} last token"
+    "{if loser.is_you() { "your" } else { "their" }} last token"
   }
 
-  verb = if loser == human { "lose" } else { "loses" }
-  sentence = "{player(loser).name} {mistake}, and {verb} {loss}."
+  verb = if loser.is_you() { "lose" } else { "loses" }
+  sentence = "{loser.name} {mistake}, and {verb} {loss}."
   winner = seats.winner(tokens_left) else return sentence
-  "{sentence} {does(winner, "win")} the game!"
+  "{sentence} {does(players[winner], "win")} the game!"
 }
