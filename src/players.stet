@@ -28,3 +28,34 @@ pub table color(seat: Seat) -> Color {
   2 => :magenta
   3 => :green
 }
+
+const longest_name = 8
+
+// A name may be cut this short on the screen, so these letters have to tell the players apart.
+pub const initials = 3
+
+pub table Refusal | reason: LogLine {
+  not_four        | "--seats needs exactly four names, with commas between them"
+  empty           | "--seats has an empty name"
+  not_letters     | "--seats has a name that isn't all English letters"
+  too_long        | "--seats has a name of more than eight letters"
+  you             | "--seats can't have the name \"You\""
+  alike           | "--seats has two names with the same first three letters"
+}
+
+// Reads names in playing order, such as "Ann,Ada,Bob,Zed".
+pub fn parse(names: Str) -> Players {
+  [first, second, third, fourth] = names.split(',').list() else fail Refusal.not_four
+  seated: Players = [named(first), named(second), named(third), named(fourth)]
+  starts = Set.of(seated.map(player => player.name.first_bytes(initials).lower_ascii()))
+  if starts.size < seat_count { fail Refusal.alike }
+  seated
+}
+
+fn named(name: Str) -> Player {
+  if name.is_empty() { fail Refusal.empty }
+  if not name.bytes.all(byte => byte.is_letter()) { fail Refusal.not_letters }
+  if name.size > longest_name { fail Refusal.too_long }
+  if name.equals_no_case_ascii(you.name) { fail Refusal.you }
+  computers.first_where(known => known.name.equals_no_case_ascii(name)) else Player { name }
+}
