@@ -3,7 +3,7 @@ import ./computer { Move }
 import ./display { Display, Stage }
 import ./game { Game, Showdown, is_recorded, is_settled, keeps_track, look_alike, moves_left }
 import ./playback
-import ./players { Players, human }
+import ./players { Players, people_in }
 import ./seats { Seat, has_paid, seat_count, starting_tokens }
 import ./sight { Sight }
 
@@ -57,7 +57,10 @@ spec fn keeps_score(before: Display, after: Display) -> Bool {
 pub fn App.new(seed: Int, players: Players) -> App { App { seed, players, game: Game.new(seed) } }
 
 pub fn App.stage(self) -> Stage {
-  shown = @reveal else return if @game.turn == human { :your_turn } else { :computer_turn }
+  shown = @reveal else {
+    return if @players[@game.turn].is_person() { :person_turn } else { :computer_turn }
+  }
+
   if not shown.has_ended() {
     :rolling
   } else if shown.next.is_over() {
@@ -72,11 +75,16 @@ fn App.scored_game(self) -> read Game {
   if @reveal is some(shown) and shown.has_ended() { shown.next } else { @game }
 }
 
+// The person whose hand and sizes are on show.
+fn App.viewer(self) -> Seat? {
+  if people_in(@players, @game.tokens) is [only] { only } else { none }
+}
+
 pub fn App.display(self) -> Display {
   // The rules are proved of the game, so the screen mustn't be told anything else.
   claim result.players == @players
   claim result.turn == @game.turn and result.cards_held == @game.cards_held()
-  claim result.seen == @game.seen_by(human) and result.showdown == @reveal?.showdown
+  claim result.seen == @game.seen_by(result.viewer) and result.showdown == @reveal?.showdown
   claim if @reveal is none {
     result.tokens == @game.tokens and result.histories == @game.histories
   }
@@ -86,9 +94,10 @@ pub fn App.display(self) -> Display {
     stage: @stage(),
     round: seat_count * starting_tokens - @game.tokens.sum() + 1,
     turn: @game.turn,
-    seen: @game.seen_by(human),
+    viewer: @viewer(),
+    seen: @game.seen_by(@viewer()),
     cards_held: @game.cards_held(),
-    is_watching: @game.tokens[human] == 0,
+    is_watching: people_in(@players, @game.tokens).is_empty(),
     tokens: @scored_game().tokens,
     histories: @scored_game().histories,
     showdown: @reveal?.showdown,
@@ -96,17 +105,17 @@ pub fn App.display(self) -> Display {
   }
 }
 
-pub fn App.is_human_out(self) -> Bool { @scored_game().tokens[human] == 0 }
+pub fn App.are_people_out(self) -> Bool { people_in(@players, @scored_game().tokens).is_empty() }
 
 pub fn App.is_allowed(self, move: Move) -> Bool {
   spec seen = @display().seen
   claim result
-    == (@stage() is :your_turn and match move {
+    == (@stage() is :person_turn and match move {
       :build(card) => card < seen.hand.size
       :challenge => not seen.track.is_empty()
     })
 
-  @stage() is :your_turn and is_legal(@game, move)
+  @stage() is :person_turn and is_legal(@game, move)
 }
 
 fn is_legal(current: Game, move: Move) -> Bool {
@@ -123,9 +132,10 @@ pub fn App.play_human(edit self, move: Move) {
   spec was_allowed = (old self).is_allowed(move)
   claim if was_allowed { steps_left(self) < steps_left(old self) } else { self == old self }
   claim if was_allowed and move is :challenge { @stage() is :rolling }
+  spec seat = old @game.turn
   claim if was_allowed and move is :build(card) {
     @stage() is :computer_turn
-      and has_built(human, (old self).display().seen, card, @display().seen)
+      and has_built(seat, (old self).display().seen, card, @game.seen_by(seat))
   }
 
   if @is_allowed(move) { @play(move) }
@@ -215,7 +225,7 @@ fn App.play(edit self, move: Move) {
 
 // With the claims on `steps_left`, this says that each stage has a way on, until there's a winner.
 pub proof fn the_game_goes_on(state: App) {
-  claim if state.stage() is :your_turn {
+  claim if state.stage() is :person_turn {
     state.is_allowed(:build(0)) or state.is_allowed(:challenge)
   }
 
@@ -240,21 +250,21 @@ pub fn computers_never_peek(edit one: App, edit other: App) -> Bool {
     and one.game.seen_by(seat) == other.game.seen_by(seat)
 }
 
-// The screen is given the same answers in any two games that look alike to the user. A challenge
-// adds what it turned up, but not the cards that were never built or the next deal.
+// The screen is given the same answers in any two games that look alike to its viewer. A
+// challenge adds what it turned up, but not the cards that were never built or the next deal.
 pub proof fn screen_never_peeks(one: App, other: App, move: Move) {
   require one.players == other.players
-  require look_alike(one.game, other.game, human)
+  require look_alike(one.game, other.game, one.viewer())
   require one.game.turn == other.game.turn and one.game.tokens == other.game.tokens
   require one.game.cards_held() == other.game.cards_held()
   require turned_up_the_same(one.reveal, other.reveal)
 
   claim one.display() == other.display()
   claim one.is_allowed(move) == other.is_allowed(move)
-  claim one.is_human_out() == other.is_human_out()
+  claim one.are_people_out() == other.are_people_out()
 
-  // The user's view is the only part of a Display that has a card or a size before a challenge.
-  game.nobody_peeks(one.game, other.game, human)
+  // The viewer's sight is the only part of a Display that has a card or a size before a challenge.
+  game.nobody_peeks(one.game, other.game, one.viewer())
 }
 
 spec fn turned_up_the_same(one: Reveal?, other: Reveal?) -> Bool {

@@ -1,10 +1,10 @@
-// Draws the table as the human sees it: the players, the track, the commentary and their hand.
+// Draws the table as its viewer sees it: the players, the track, the commentary and their hand.
 import extra/tui { Frame, Style }
 import ./deck
 import ./display { Display }
 import ./piece { Piece, Shape }
 import ./playback
-import ./players { color, human }
+import ./players { color }
 import ./seats { Seat, seat_count, starting_tokens }
 import ./track
 import ./words
@@ -36,8 +36,13 @@ pub fn draw(edit frame: Frame, shown: Display) {
   frame.put(1, commentary_row + 1, consequence, bold)
 
   frame.put(1, deck_row, "Sizes: {Shape.all.map(size_range).join(", ")}", dim)
-  if shown.is_watching { frame.put(1, hand_row + 1, "You're out, and watching.", dim) }
-  for at, card in shown.seen.hand { draw_card(edit frame, at, card, shown.stage is :your_turn) }
+  if shown.is_watching {
+    frame.put(1, hand_row + 1, words.watching(shown.players), dim)
+  }
+
+  viewer = shown.viewer else return
+  border = Style { color: color(viewer), dim: shown.stage is not :person_turn }
+  for at, card in shown.seen.hand { draw_card(edit frame, at, card, border) }
 }
 
 fn scene(shown: Display) -> track.Scene {
@@ -82,8 +87,7 @@ fn size_range(shape: Shape) -> Text {
   "{shape.name}s {sizes[0]}-{sizes[sizes.size - 1]}"
 }
 
-fn draw_card(edit frame: Frame, at: Size, card: Piece, is_playable: Bool) {
-  border = Style { color: color(human), dim: not is_playable }
+fn draw_card(edit frame: Frame, at: Size, card: Piece, border: Style) {
   (left, inside) = (at * slot_width, slot_width - 2)
 
   frame.put(left, hand_row, "╭─[{at + 1}]{"─".repeat(inside - 4)}╮", border)

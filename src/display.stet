@@ -4,17 +4,19 @@ import ./players { Players }
 import ./seats { Seat, Tokens }
 import ./sight { Histories, Sight }
 
-pub type Stage = your_turn | computer_turn | rolling | verdict | game_over
+pub type Stage = person_turn | computer_turn | rolling | verdict | game_over
 
 pub data Display {
   players: Players,
   stage: Stage,
   round: Int,
   turn: Seat,
-  // The user's hand, and the track as they saw it before any challenge.
+  // The person whose cards are on show.
+  viewer: Seat?,
+  // Their hand, and the track as they saw it before any challenge.
   seen: Sight,
   cards_held: List<Size>,
-  // The user was out when this round began.
+  // Every person was out when this round began.
   is_watching: Bool,
   // The score doesn't change until the marble has come to rest.
   tokens: Tokens,

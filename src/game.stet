@@ -105,28 +105,30 @@ spec fn is_full_deal(hands: Hands, tokens: Tokens) -> Bool {
   }
 }
 
-// This is the only way to learn a piece's shape or size without a challenge.
-pub fn Game.seen_by(self, seat: Seat) -> Sight {
-  claim result.hand == @hands[seat] and result.histories == @histories
+// This is the only way to learn a piece's shape or size without a challenge. With no seat, it's
+// what everyone may see.
+pub fn Game.seen_by(self, seat: Seat?) -> Sight {
+  claim if seat is some(own) { result.hand == @hands[own] } else { result.hand.is_empty() }
+  claim result.histories == @histories
   claim result.track.size == @track.size
   claim every at in 0..@track.size { shows(result.track[at], @track[at], seat) }
 
   Sight {
-    hand: @hands[seat],
+    hand: if seat is some(own) { @hands[own] } else { [] },
     track: @track.map(placed => placed.seen_by(seat)),
     histories: @histories,
   }
 }
 
-fn Placed.seen_by(self, seat: Seat) -> SeenPiece {
-  size = if @builder == seat { some(@piece.size) } else { none }
+fn Placed.seen_by(self, seat: Seat?) -> SeenPiece {
+  size = if seat == @builder { some(@piece.size) } else { none }
   SeenPiece { builder: @builder, shape: @piece.shape, size }
 }
 
-spec fn shows(seen: SeenPiece, placed: Placed, seat: Seat) -> Bool {
+spec fn shows(seen: SeenPiece, placed: Placed, seat: Seat?) -> Bool {
   seen.builder == placed.builder
     and seen.shape == placed.piece.shape
-    and if placed.builder == seat {
+    and if seat == placed.builder {
       seen.size == some(placed.piece.size)
     } else {
       seen.size is none
@@ -134,18 +136,18 @@ spec fn shows(seen: SeenPiece, placed: Placed, seat: Seat) -> Bool {
 }
 
 // The games may differ in other players' hands, the sizes of their pieces and the next deal.
-pub spec fn look_alike(one: Game, other: Game, seat: Seat) -> Bool {
-  one.hands[seat] == other.hands[seat]
+pub spec fn look_alike(one: Game, other: Game, seat: Seat?) -> Bool {
+  (seat is not some(own) or one.hands[own] == other.hands[own])
     and one.histories == other.histories
     and one.track.size == other.track.size
     and every at in 0..one.track.size {
       one.track[at].builder == other.track[at].builder
         and one.track[at].piece.shape == other.track[at].piece.shape
-        and (one.track[at].builder != seat or one.track[at] == other.track[at])
+        and (seat != one.track[at].builder or one.track[at] == other.track[at])
     }
 }
 
-pub proof fn nobody_peeks(one: Game, other: Game, seat: Seat) {
+pub proof fn nobody_peeks(one: Game, other: Game, seat: Seat?) {
   require look_alike(one, other, seat)
 
   claim one.seen_by(seat) == other.seen_by(seat)

@@ -1,9 +1,7 @@
 // Who sits in each seat.
 import extra/tui { Color }
 import ./computer { Temperament }
-import ./seats { Seat, seat_count }
-
-pub const human: Seat = 0
+import ./seats { Seat, Tokens, seat_count }
 
 // Only a computer has a temperament.
 pub data Player { name: Text, temperament: Temperament? = none }
@@ -21,6 +19,18 @@ const computers = [
 pub const solo: Players = [you, computers[0], computers[1], computers[2]]
 
 pub fn Player.is_you(self) -> Bool { self == you }
+
+pub fn Player.is_person(self) -> Bool { @temperament is none }
+
+// Returns the seats of the people who still have tokens.
+pub fn people_in(players: Players, tokens: Tokens) -> List<Seat> {
+  var found = List<Seat>()
+  for seat in 0..seat_count {
+    if players[seat].is_person() and tokens[seat] > 0 { found.push(seat) }
+  }
+
+  found
+}
 
 pub table color(seat: Seat) -> Color {
   0 => :cyan

@@ -6,13 +6,18 @@ import ./game { Game, Placed }
 import ./piece { Piece }
 import ./sight { History, SeenPiece, Sight }
 
-const names: List<Text> = ["You", "Ada", "Max", "Zed"]
-const temperaments: List<Temperament> = [:careful, :brash, :jumpy]
+table temperament_of(name: Str) -> Temperament? {
+  "Ada" => :careful
+  "Max" => :brash
+  "Zed" => :jumpy
+  else  => none
+}
 
 pub type Phase = building | rolling | settled
 
 pub type Referee {
   seed: Int,
+  names: List<Text>,
   // This follows the moves, so that it deals the same cards as the real game.
   dealer: Game,
   hands: List<List<Piece>>,
@@ -21,14 +26,16 @@ pub type Referee {
   histories: [History; 4] = [History {}; 4],
   turn: Int = 0,
   round: Int = 1,
-  // The user was out when this round began.
-  is_watching: Bool = false,
+  // The people who were in when this round began.
+  people: List<Int> = [],
   pub readonly phase: Phase = :building,
 }
 
-pub fn Referee.new(seed: Int) -> Referee {
+pub fn Referee.new(seed: Int, names: [Text]) -> Referee {
   dealer = Game.new(seed)
-  Referee { seed, hands: hands_of(dealer), dealer }
+  var referee = Referee { seed, names: copy names, hands: hands_of(dealer), dealer }
+  referee.people = referee.people_left()
+  referee
 }
 
 fn hands_of(dealer: Game) -> List<List<Piece>> {
@@ -37,35 +44,42 @@ fn hands_of(dealer: Game) -> List<List<Piece>> {
 
 pub fn Referee.is_over(self) -> Bool { @tokens.count(held => held > 0) == 1 }
 
-fn Referee.is_your_turn(self) -> Bool { @phase is :building and @turn == 0 }
+fn Referee.people_left(self) -> List<Int> {
+  [0, 1, 2, 3].filter(seat => @tokens[seat] > 0 and temperament_of(@names[seat]) is none)
+}
 
-pub fn Referee.can_start_again(self) -> Bool { @is_over() or @tokens[0] == 0 }
+// Whether this player's hand and sizes are on show.
+fn Referee.is_showing(self, seat: Int) -> Bool { @people == [seat] }
+
+fn Referee.is_your_turn(self) -> Bool { @phase is :building and @is_showing(@turn) }
+
+pub fn Referee.can_start_again(self) -> Bool { @is_over() or @people_left().is_empty() }
 
 pub fn Referee.press(edit self, key: Str) {
   if key.to_int() is some(number) {
-    if @is_your_turn() and 1 <= number <= @hands[0].size { @play(:build(number - 1)) }
+    if @is_your_turn() and 1 <= number <= @hands[@turn].size { @play(:build(number - 1)) }
   } else if key == "c" {
     if @is_your_turn() and not @track.is_empty() { @play(:challenge) }
   } else if key == " " {
     if @phase is :rolling {
       @settle()
-    } else if @phase is :building and @turn != 0 {
-      @play(computer.choose(@sight_of(@turn), @turn, temperaments[@turn - 1]))
+    } else if @phase is :building and temperament_of(@names[@turn]) is some(temperament) {
+      @play(computer.choose(@sight_of(@turn), @turn, temperament))
     }
   } else if key == "\r" {
     if @phase is :settled and not @is_over() { @start_round() }
   } else if key == "n" and @can_start_again() {
-    self = Referee.new(@seed +% 1)
+    self = Referee.new(@seed +% 1, @names)
   }
 }
 
-// The key that moves the game on, for a user who plays as Max does.
+// The key that moves the game on, for people who play as Max does.
 pub fn Referee.advice(self) -> Text {
   if not @is_your_turn() {
     return if @phase is :settled { "\r" } else { " " }
   }
 
-  match computer.choose(@sight_of(0), 0, :brash) {
+  match computer.choose(@sight_of(@turn), @turn, :brash) {
     :build(card) => "{card + 1}"
     :challenge => "c"
   }
@@ -115,7 +129,7 @@ fn Referee.start_round(edit self) {
   @hands = hands_of(@dealer)
   @track = []
   @round += 1
-  @is_watching = @tokens[0] == 0
+  @people = @people_left()
   @phase = :building
 }
 
@@ -181,7 +195,7 @@ fn Referee.screen_showing(self, turned_over: Int, joints: Int) -> List<Text> {
     @histories.map(past => "bluffed {past.bluffs} of {past.tried}").join(" "),
     "energy {@energies()[..joints].map(energy => "{energy}").join(" ")}",
     List.filled_by(@track.size, at => @label(at, at < turned_over)).join(" "),
-    @track.map(placed => names[placed.builder]).join(" "),
+    @track.map(placed => @names[placed.builder]).join(" "),
     @news(),
     @consequence(),
     "Sizes: drops 1-5, hills 2-8, brakes 1-4, loops 2-9",
@@ -191,7 +205,7 @@ fn Referee.screen_showing(self, turned_over: Int, joints: Int) -> List<Text> {
 
 fn Referee.label(self, at: Int, is_turned_over: Bool) -> Text {
   placed = @track[at]
-  size = if is_turned_over or placed.builder == 0 { "{placed.piece.size}" } else { "?" }
+  size = if is_turned_over or @is_showing(placed.builder) { "{placed.piece.size}" } else { "?" }
   name = placed.piece.shape.name
   if @track.size < 9 { "{name} {size}" } else { "{name[..1].upper_ascii()}{size}" }
 }
@@ -200,29 +214,36 @@ fn Referee.label(self, at: Int, is_turned_over: Bool) -> Text {
 pub fn Referee.highlights(self) -> List<Text> {
   passed = @energies().size - 1
   has_stopped = @phase is :settled and passed < @track.size
-  if has_stopped { [names[@turn], @label(passed, true)] } else { [names[@turn]] }
+  if has_stopped { [@names[@turn], @label(passed, true)] } else { [@names[@turn]] }
 }
 
 fn Referee.seat(self, seat: Int) -> Text {
   tokens = ["out", "◆◇◇", "◆◆◇", "◆◆◆"][@tokens[seat]]
   cards = if @hands[seat].size == 1 { "1 card" } else { "{@hands[seat].size} cards" }
-  if @tokens[seat] == 0 { "{names[seat]} out" } else { "{names[seat]} {tokens} {cards}" }
+  if @tokens[seat] == 0 { "{@names[seat]} out" } else { "{@names[seat]} {tokens} {cards}" }
 }
 
-fn says(seat: Int, verb: Str) -> Text {
-  if seat == 0 { "You {verb}" } else { "{names[seat]} {verb}s" }
+fn Referee.is_you(self, seat: Int) -> Bool { @names[seat] == "You" }
+
+fn Referee.says(self, seat: Int, verb: Str) -> Text {
+  if @is_you(seat) { "You {verb}" } else { "{@names[seat]} {verb}s" }
+}
+
+fn Referee.whose(self, seat: Int) -> Text {
+  if @is_you(seat) { "Your" } else { "{@names[seat]}'s" }
 }
 
 fn Referee.news(self) -> Text {
   last = @track.last() else return "A new track, and new hands all round."
   match @phase {
-    :building => "{says(last.builder, "add")} a {last.piece.shape.name}: \"It'll make it.\""
-    :rolling => "{says(@turn, "challenge")} {["you", "Ada", "Max", "Zed"][last.builder]}."
+    :building => "{@says(last.builder, "add")} a {last.piece.shape.name}: \"It'll make it.\""
+    :rolling if @is_you(last.builder) => "{@names[@turn]} challenges you."
+    :rolling => "{@says(@turn, "challenge")} {@names[last.builder]}."
     :settled => {
       passed = @energies().size - 1
       energy = @energies()[passed]
       stopper = @track.get(passed) else return "The marble makes it, with {energy} to spare!"
-      name = "{["Your", "Ada's", "Max's", "Zed's"][stopper.builder]} {stopper.piece.shape.name}"
+      name = "{@whose(stopper.builder)} {stopper.piece.shape.name}"
       "{name} needs {stopper.piece.size}, and the marble has only {energy}!"
     }
   }
@@ -230,17 +251,20 @@ fn Referee.news(self) -> Text {
 
 fn Referee.consequence(self) -> Text {
   match @phase {
-    :building if @turn != 0 => "{names[@turn]} is thinking..."
-    :building if @track.is_empty() => "Your turn. Build the first piece."
-    :building if @hands[0].is_empty() => {
-      "You have no pieces left, so you must challenge {names[@last_builder()]}."
+    :building if not @people.has(@turn) => "{@names[@turn]} is thinking..."
+    :building if @track.is_empty() => "{@whose(@turn)} turn. Build the first piece."
+    :building if @hands[@turn].is_empty() and not @is_you(@turn) => {
+      "{@names[@turn]} has no pieces left, and must challenge {@names[@last_builder()]}."
     }
-    :building => "Your turn. Build a piece, or challenge {names[@last_builder()]}."
+    :building if @hands[@turn].is_empty() => {
+      "You have no pieces left, so you must challenge {@names[@last_builder()]}."
+    }
+    :building => "{@whose(@turn)} turn. Build a piece, or challenge {@names[@last_builder()]}."
     :rolling if @track.any(placed => placed.piece.shape is :loop) => {
       `"It'll never clear the loop!"`
     }
     :rolling => `"It'll never make it!"`
-    :settled if @is_over() => "{@penalty()} {says(@first_player_from(0), "win")} the game!"
+    :settled if @is_over() => "{@penalty()} {@says(@first_player_from(0), "win")} the game!"
     :settled => @penalty()
   }
 }
@@ -248,14 +272,24 @@ fn Referee.consequence(self) -> Text {
 fn Referee.penalty(self) -> Text {
   loser = @loser()
   mistake = if loser == @turn { "doubted it" } else { "built last" }
-  (verb, whose) = if loser == 0 { ("lose", "your") } else { ("loses", "their") }
+  (verb, whose) = if @is_you(loser) { ("lose", "your") } else { ("loses", "their") }
   loss = if @tokens[loser] == 0 { "{whose} last token" } else { "a token" }
-  "{names[loser]} {mistake}, and {verb} {loss}."
+  "{@names[loser]} {mistake}, and {verb} {loss}."
 }
 
 fn Referee.hand(self) -> List<Text> {
-  cards = @hands[0]
-  if @is_watching { return ["You're out, and watching."] }
+  if @people.is_empty() {
+    return [
+      if @is_you(0) {
+        "You're out, and watching."
+      } else {
+        "Only computers are left, and they play on."
+      },
+    ]
+  }
+
+  seat = @people.first_where(person => @is_showing(person)) else return []
+  cards = @hands[seat]
   [
     List.filled_by(cards.size, at => "[{at + 1}]").join(" "),
     cards.map(card => "{card.shape.name} {card.size}").join(" "),
@@ -270,7 +304,7 @@ fn small_print(card: Piece) -> Text {
 fn Referee.keys(self) -> Text {
   var keys = ""
   if @is_your_turn() {
-    keys.add(["", "[1] build ", "[1-2] build ", "[1-3] build ", "[1-4] build "][@hands[0].size])
+    keys.add(["", "[1] build ", "[1-2] build ", "[1-3] build ", "[1-4] build "][@hands[@turn].size])
     if not @track.is_empty() { keys.add("[c] challenge ") }
   } else if @phase is not :settled {
     keys.add("[space] hurry ")

@@ -63,15 +63,17 @@ fn handle_keys(edit state: App) {
 }
 
 fn handle_timers(edit state: App) {
-  // The timer is named after the player, so that each one gets their full time.
-  timer = "thinking {state.display().turn}"
+  // The timer is named after the round and the player, so that each one gets their full time, even
+  // if n starts a new game on the turn of a computer that was already thinking.
+  shown = state.display()
+  timer = "thinking {shown.round} {shown.turn}"
   if state.stage() is :computer_turn and ui.after(timer, thinking_time) { state.hurry() }
 
   if state.stage() is :rolling and ui.every("playback", playback.tick) { state.tick() }
 }
 
-// A slip of the finger mustn't throw away a game that the user could still win.
-fn can_start_again(state: App) -> Bool { state.stage() is :game_over or state.is_human_out() }
+// A slip of the finger mustn't throw away a game that a person could still win.
+fn can_start_again(state: App) -> Bool { state.stage() is :game_over or state.are_people_out() }
 
 fn key_hints(state: App) -> List<Text> {
   var hints = List<Text>()

@@ -1,13 +1,13 @@
 // A Session runs the view with no terminal.
 import random
 import extra/tui { Frame }
-import ./players { human, solo }
+import ./players { Players, solo }
 import ./referee { Referee }
 
 type Terminal { state: App, session: ui.Session }
 
-fn start(seed: Int) -> Terminal {
-  var terminal = Terminal { state: App.new(seed, solo), session: ui.Session.new((80, 24)) }
+fn start(seed: Int, seated: Players = solo) -> Terminal {
+  var terminal = Terminal { state: App.new(seed, seated), session: ui.Session.new((80, 24)) }
   _ = terminal.press("\r")
   terminal
 }
@@ -86,7 +86,7 @@ test "any keys play a game to its end, without showing another player's sizes" (
   while terminal.state.stage() is not :game_over {
     screen = terminal.press(["1", "2", "3", "4", "c", " ", " ", "\r"][rng.below(8)])
     if terminal.state.display().showdown is none {
-      others = terminal.state.display().seen.track.count(seen => seen.builder != human)
+      others = terminal.state.display().seen.track.count(seen => seen.builder != 0)
       expect screen.lines()[13].count("?") == others
       expect screen.lines()[12].trim() == "energy  6"
     }
@@ -111,7 +111,12 @@ fn wording(screen: Str) -> List<Text> {
 
 type Table { terminal: Terminal, referee: Referee, transcript: Text = "" }
 
-fn sit_down(seed: Int) -> Table { Table { terminal: start(seed), referee: Referee.new(seed) } }
+fn sit_down(seed: Int, seated: Players = solo) -> Table {
+  Table {
+    terminal: start(seed, seated),
+    referee: Referee.new(seed, seated.map(player => player.name)),
+  }
+}
 
 // The referee knows every size, and works out for itself what each computer may see. So a leak to
 // the screen changes the wording, and a leak to a computer changes the play.
@@ -125,8 +130,8 @@ fn Table.press(edit self, key: Str) {
 
 const random_keys: List<Text> = ["1", "2", "3", "4", "5", "c", " ", " ", " ", " ", "\r"]
 
-fn play_at_random(seed: Int) {
-  var table = sit_down(seed), rng = random.new(seed)
+fn play_at_random(seed: Int, seated: Players = solo) {
+  var table = sit_down(seed, seated), rng = random.new(seed)
   while not table.referee.is_over() { table.press(random_keys[rng.below(random_keys.size)]) }
 
   // A finished game stays on the screen until the user asks for another.
@@ -280,4 +285,55 @@ test "q quits on a screen of any size" (columns: u8, rows: u8, opens_rules: Bool
   terminal.session.resize((Int(columns), Int(rows)))
   _ = terminal.press("q")
   expect terminal.session.has_quit()
+}
+
+// Returns the cards that are on show, such as "hill 6 brake 2".
+fn hand_on(screen: Str) -> Text { wording(screen.lines()[20]).join("") }
+
+// Returns the labels under the track.
+fn track_on(screen: Str) -> Text { wording(screen.lines()[13]).join("") }
+
+test "with no seats named, the game is You against Ada, Max and Zed" {
+  var terminal = start(7)
+  expect wording(terminal.screen())[1]
+    == "You ◆◆◆ 4 cards Ada ◆◆◆ 4 cards Max ◆◆◆ 4 cards Zed ◆◆◆ 4 cards"
+  expect hand_on(terminal.screen()) == "hill 6 brake 2 brake 3 loop 4"
+  expect track_on(terminal.press("1   ")) == "hill 6 brake ? drop ? loop ?"
+  screen = terminal.press("c ")
+  expect wording(screen).has("energy 6 3 0 4 3")
+  expect screen.contains("You doubted it, and lose a token.")
+}
+
+test "one person's cards are always on show, in any seat" {
+  var terminal = start(7, players.parse("Zed,Ann,Ada,Max"))
+  var screen = terminal.screen()
+  expect screen.contains("Zed is thinking") and hand_on(screen) == "drop 1 drop 3 hill 4 brake 3"
+  screen = terminal.wait(thinking_time)
+  expect track_on(screen).ends_with(" ?") and terminal.press("s") == screen
+  expect screen.contains("Ann's turn. Build a piece, or challenge Zed.")
+  (key, news) = each(("1", "Ann adds a drop"), ("c", "Ann challenges Zed."))
+  expect terminal.press(key).contains(news)
+}
+
+test "the referee agrees wherever one person and the computers sit" {
+  names = each("Ann,Zed,Max,Ada", "Zed,Ann,Ada,Max", "Max,Ada,Ann,Zed", "Ada,Zed,Max,Ann")
+  play_at_random(each(1, 39), players.parse(names))
+}
+
+test "a computer that starts a new game gets its full time to think" {
+  var table = sit_down(1, players.parse("Zed,Ann,Ada,Max"))
+  while not table.referee.can_start_again() {
+    for key in ["\r", "c", "1", " "] { table.press(key) }
+  }
+
+  table.press("\r")
+  while not table.terminal.screen().contains("Zed is thinking") {
+    expect not table.referee.is_over()
+    table.press(table.referee.advice())
+  }
+
+  _ = table.terminal.wait(thinking_time - 1ms)
+  table.press("n")
+  expect table.terminal.wait(thinking_time - 1ms).contains("Zed is thinking")
+  expect table.terminal.wait(1ms).contains("Ann's turn")
 }

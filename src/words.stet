@@ -2,7 +2,7 @@
 import ./display { Display }
 import ./game { Showdown }
 import ./piece { Piece }
-import ./players { Player, Players, human }
+import ./players { Player, Players }
 import ./seats { Tokens }
 
 // Returns what has just happened, and what follows from it.
@@ -18,6 +18,11 @@ pub fn commentary(shown: Display) -> (Text, Text) {
 pub fn effect(card: Piece) -> Text {
   if card.shape is :drop { return "gives {card.gain()}" }
   "needs {card.requirement()}, takes {-card.gain()}"
+}
+
+pub fn watching(players: Players) -> Str {
+  if players.any(player => player.is_you()) { return "You're out, and watching." }
+  "Only computers are left, and they play on."
 }
 
 // Gives "You build" or "Ada builds".
@@ -36,14 +41,18 @@ fn last_move(shown: Display) -> Text {
 
 fn prompt(shown: Display) -> Text {
   player = shown.players[shown.turn]
-  if shown.turn != human { return "{player.name} is thinking..." }
-  last = shown.seen.track.last() else return "Your turn. Build the first piece."
+  if shown.stage is :computer_turn { return "{player.name} is thinking..." }
+  last = shown.seen.track.last() else return "{whose(player)} turn. Build the first piece."
   rival = shown.players[last.builder].name
   if shown.seen.hand.is_empty() {
+    if not player.is_you() {
+      return "{player.name} has no pieces left, and must challenge {rival}."
+    }
+
     return "You have no pieces left, so you must challenge {rival}."
   }
 
-  "Your turn. Build a piece, or challenge {rival}."
+  "{whose(player)} turn. Build a piece, or challenge {rival}."
 }
 
 fn accusation(players: Players, showdown: Showdown) -> Text {
