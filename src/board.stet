@@ -21,6 +21,9 @@ const hand_row = 19
 // The width of a seat or a card.
 const slot_width = 20
 
+// What a seat has left for its name, beside the spaces, the tokens and the count of cards.
+const name_width = 5
+
 const bold = Style { bold: true }
 const dim = Style { dim: true }
 
@@ -65,12 +68,10 @@ fn draw_seat(edit frame: Frame, shown: Display, seat: Seat) {
   tokens = shown.tokens[seat]
   history = shown.histories[seat]
   style = Style { color: color(seat), bold: tokens > 0, dim: tokens == 0 }
+  name = shown.players[seat].name_within(name_width)
   left = seat * slot_width
 
-  frame.put(left, seats_row, " {shown.players[seat].name} ", Style {
-    ..style,
-    reverse: shown.turn == seat,
-  })
+  frame.put(left, seats_row, " {name} ", Style { ..style, reverse: shown.turn == seat })
 
   if tokens == 0 {
     frame.append(" out", dim)

@@ -42,7 +42,7 @@ pub table color(seat: Seat) -> Color {
 const longest_name = 8
 
 // A name may be cut this short on the screen, so these letters have to tell the players apart.
-pub const initials = 3
+const shortest_cut = 3
 
 pub table Refusal | reason: LogLine {
   not_four        | "--seats needs exactly four names, with commas between them"
@@ -53,11 +53,18 @@ pub table Refusal | reason: LogLine {
   alike           | "--seats has two names with the same first three letters"
 }
 
+// Returns as much of the name as fits in this many columns.
+pub fn Player.name_within(self, columns: Size) -> Str {
+  require columns >= shortest_cut
+
+  @name.first_bytes(columns)
+}
+
 // Reads names in playing order, such as "Ann,Ada,Bob,Zed".
 pub fn parse(names: Str) -> Players {
   [first, second, third, fourth] = names.split(',').list() else fail Refusal.not_four
   seated: Players = [named(first), named(second), named(third), named(fourth)]
-  starts = Set.of(seated.map(player => player.name.first_bytes(initials).lower_ascii()))
+  starts = Set.of(seated.map(player => player.name.first_bytes(shortest_cut).lower_ascii()))
   if starts.size < seat_count { fail Refusal.alike }
   seated
 }

@@ -195,7 +195,7 @@ fn Referee.screen_showing(self, turned_over: Int, joints: Int) -> List<Text> {
     @histories.map(past => "bluffed {past.bluffs} of {past.tried}").join(" "),
     "energy {@energies()[..joints].map(energy => "{energy}").join(" ")}",
     List.filled_by(@track.size, at => @label(at, at < turned_over)).join(" "),
-    @track.map(placed => @names[placed.builder]).join(" "),
+    @track.map(placed => @name_under_piece(placed.builder)).join(" "),
     @news(),
     @consequence(),
     "Sizes: drops 1-5, hills 2-8, brakes 1-4, loops 2-9",
@@ -210,17 +210,26 @@ fn Referee.label(self, at: Int, is_turned_over: Bool) -> Text {
   if @track.size < 9 { "{name} {size}" } else { "{name[..1].upper_ascii()}{size}" }
 }
 
+// The pieces share 68 columns, and one of each piece's is a gap.
+fn Referee.name_under_piece(self, seat: Int) -> Text {
+  @names[seat].first_bytes([8, 8, 8, 8, 8, 8, 8, 7, 6, 5, 5, 4, 4, 3, 3, 3][@track.size - 1])
+}
+
+fn Referee.name_at_seat(self, seat: Int) -> Text { @names[seat].first_bytes(5) }
+
 // What stands out: the player whose turn it is, and a piece that has stopped the marble.
 pub fn Referee.highlights(self) -> List<Text> {
   passed = @energies().size - 1
   has_stopped = @phase is :settled and passed < @track.size
-  if has_stopped { [@names[@turn], @label(passed, true)] } else { [@names[@turn]] }
+  name = @name_at_seat(@turn)
+  if has_stopped { [name, @label(passed, true)] } else { [name] }
 }
 
 fn Referee.seat(self, seat: Int) -> Text {
   tokens = ["out", "◆◇◇", "◆◆◇", "◆◆◆"][@tokens[seat]]
   cards = if @hands[seat].size == 1 { "1 card" } else { "{@hands[seat].size} cards" }
-  if @tokens[seat] == 0 { "{@names[seat]} out" } else { "{@names[seat]} {tokens} {cards}" }
+  name = @name_at_seat(seat)
+  if @tokens[seat] == 0 { "{name} out" } else { "{name} {tokens} {cards}" }
 }
 
 fn Referee.is_you(self, seat: Int) -> Bool { @names[seat] == "You" }

@@ -122,7 +122,7 @@ fn draw_labels(edit frame: Frame, scene: Scene, at: Size, width: Int) {
   size = if seen.size is some(known) { "{known}" } else { "?" }
   name = seen.shape.name
   label = if width > "brake 1".size { "{name} {size}" } else { "{name[..1].upper_ascii()}{size}" }
-  builder = scene.players[seen.builder]
+  builder = scene.players[seen.builder].name_within(width - 1)
 
   middle = left_margin + at * width + (width + 1) / 2
   style = Style {
@@ -132,5 +132,8 @@ fn draw_labels(edit frame: Frame, scene: Scene, at: Size, width: Int) {
   }
 
   frame.put(middle - label.size / 2, label_row, label, style)
-  frame.put(middle - 1, builder_row, builder.name, Style { color: color(seen.builder), dim: true })
+  frame.put(middle - builder.size / 2, builder_row, builder, Style {
+    color: color(seen.builder),
+    dim: true,
+  })
 }

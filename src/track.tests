@@ -1,7 +1,7 @@
 import ./game { hand_size }
 import ./helpers { hidden, own }
 import ./piece { Piece, PieceSize, Shape }
-import ./players { solo }
+import ./players { parse, solo }
 import ./seats { seat_count }
 
 fn lines_of(scene: Scene) -> List<Text> { draw(scene, 80).text().lines().map(line => copy line) }
@@ -23,6 +23,19 @@ test "every joint and label of a track is in view, up to the longest" {
     lines_of(Scene { players: solo, pieces: List.filled(length, hidden(each(Shape.all))), joints })
   expect lines[energy_row].words().list()[1..].join(" ") == joints.map(n => "{n}").join(" ")
   expect lines[label_row].count("?") == length and lines[builder_row].count("Ada") == length
+}
+
+test "names under the pieces stay apart, and keep at least three letters" {
+  players = parse(each("Al,Alf,Margaret,Jennifer", "Margaret,Jennifer,Dmitri,Roberto"))
+  length = each(1..=seat_count * hand_size)
+  pieces = List.filled_by(length, at => SeenPiece { ..hidden(:loop), builder: at % seat_count })
+  drawn = lines_of(Scene { players, pieces })[builder_row].words().map(word => copy word)
+  expect drawn.size == length
+  for at, cut in drawn {
+    name = players[at % seat_count].name
+    expect name.starts_with(cut) and cut.size >= min(name.size, 3)
+    expect length > 7 or cut == name
+  }
 }
 
 fn column_of(line: Str, mark: Char) -> Int? { line.char_list().find(mark) }

@@ -337,3 +337,7 @@ test "a computer that starts a new game gets its full time to think" {
   expect table.terminal.wait(thinking_time - 1ms).contains("Zed is thinking")
   expect table.terminal.wait(1ms).contains("Ann's turn")
 }
+
+test "the referee agrees when a long name has to be cut" {
+  play_at_random(39, players.parse(each("Margaret,Ada,Max,Zed", "Ada,Max,Zed,Margaret")))
+}
