@@ -18,12 +18,20 @@ pub type App {
   players: Players,
   game: Game,
   reveal: Reveal? = none,
+  // In a covered round, the person whose turn it is has asked to see their cards.
+  is_uncovered: Bool = false,
   pub readonly is_reading_rules: Bool = true,
 }
   // The last round stays on the screen, so a finished game is only ever a Reveal's `next`.
   claim not @game.is_over()
   // What's turned over is what was on the table, and the next round starts from its verdict.
   claim if @reveal is some(shown) { is_settled(@game, shown.showdown, shown.next) }
+  // The board is never left uncovered for a computer's turn or a challenge.
+  claim if @is_uncovered { @reveal is none and @players[@game.turn].is_person() }
+  // Only a request uncovers it, and that doesn't carry over to the next turn.
+  claim every method except [toggle_cover] {
+    if @is_uncovered { old @is_uncovered and @game == old @game }
+  }
   // The score on the screen changes only when the marble comes to rest.
   claim every method except [start_new_game] { keeps_score((old self).display(), @display()) }
   // Until the next round, a piece that's on the track stays as it was built.
@@ -57,10 +65,7 @@ spec fn keeps_score(before: Display, after: Display) -> Bool {
 pub fn App.new(seed: Int, players: Players) -> App { App { seed, players, game: Game.new(seed) } }
 
 pub fn App.stage(self) -> Stage {
-  shown = @reveal else {
-    return if @players[@game.turn].is_person() { :person_turn } else { :computer_turn }
-  }
-
+  shown = @reveal else return @turn_stage()
   if not shown.has_ended() {
     :rolling
   } else if shown.next.is_over() {
@@ -70,6 +75,19 @@ pub fn App.stage(self) -> Stage {
   }
 }
 
+fn App.turn_stage(self) -> Stage {
+  if not @players[@game.turn].is_person() {
+    :computer_turn
+  } else if @is_covered_round() and not @is_uncovered {
+    :handover
+  } else {
+    :person_turn
+  }
+}
+
+// This goes by the round that's on the screen, so a verdict that puts someone out uncovers nothing.
+fn App.is_covered_round(self) -> Bool { people_in(@players, @game.tokens).size >= 2 }
+
 // The game whose tokens and bluffs are on display, which mustn't spoil a run that's still going.
 fn App.scored_game(self) -> read Game {
   if @reveal is some(shown) and shown.has_ended() { shown.next } else { @game }
@@ -77,7 +95,8 @@ fn App.scored_game(self) -> read Game {
 
 // The person whose hand and sizes are on show.
 fn App.viewer(self) -> Seat? {
-  if people_in(@players, @game.tokens) is [only] { only } else { none }
+  if not @is_covered_round() { return people_in(@players, @game.tokens).first() }
+  if @is_uncovered { @game.turn } else { none }
 }
 
 pub fn App.display(self) -> Display {
@@ -134,7 +153,7 @@ pub fn App.play_human(edit self, move: Move) {
   claim if was_allowed and move is :challenge { @stage() is :rolling }
   spec seat = old @game.turn
   claim if was_allowed and move is :build(card) {
-    @stage() is :computer_turn
+    @stage() is :computer_turn | :handover
       and has_built(seat, (old self).display().seen, card, @game.seen_by(seat))
   }
 
@@ -195,7 +214,31 @@ pub fn App.start_next_round(edit self) {
   if @stage() is :verdict and @reveal.take() is some(shown) { @game = shown.next }
 }
 
-pub fn App.open_rules(edit self) { @is_reading_rules = true }
+pub fn App.can_toggle_cover(self) -> Bool {
+  @is_covered_round() and @stage() is :handover | :person_turn
+}
+
+pub fn App.toggle_cover(edit self) {
+  claim never panics
+  claim if (old self).stage() is :handover { @stage() is :person_turn }
+  claim if not (old self).can_toggle_cover() { self == old self }
+  claim if old @is_uncovered and @is_covered_round() { @stage() is :handover }
+
+  if @can_toggle_cover() { @is_uncovered = not @is_uncovered }
+}
+
+pub fn App.cover(edit self) {
+  claim not @is_uncovered
+
+  @is_uncovered = false
+}
+
+pub fn App.open_rules(edit self) {
+  claim not @is_uncovered
+
+  @cover()
+  @is_reading_rules = true
+}
 
 pub fn App.close_rules(edit self) { @is_reading_rules = false }
 
@@ -213,6 +256,7 @@ fn App.computer_move(self) -> Move {
 fn App.play(edit self, move: Move) {
   proved require @reveal is none and is_legal(@game, move)
 
+  @cover()
   match move {
     :build(card) => @game.build(card)
     :challenge => {
@@ -224,6 +268,7 @@ fn App.play(edit self, move: Move) {
 }
 
 // With the claims on `steps_left`, this says that each stage has a way on, until there's a winner.
+// A handover's is `toggle_cover`.
 pub proof fn the_game_goes_on(state: App) {
   claim if state.stage() is :person_turn {
     state.is_allowed(:build(0)) or state.is_allowed(:challenge)
@@ -253,7 +298,7 @@ pub fn computers_never_peek(edit one: App, edit other: App) -> Bool {
 // The screen is given the same answers in any two games that look alike to its viewer. A
 // challenge adds what it turned up, but not the cards that were never built or the next deal.
 pub proof fn screen_never_peeks(one: App, other: App, move: Move) {
-  require one.players == other.players
+  require one.players == other.players and one.is_uncovered == other.is_uncovered
   require look_alike(one.game, other.game, one.viewer())
   require one.game.turn == other.game.turn and one.game.tokens == other.game.tokens
   require one.game.cards_held() == other.game.cards_held()
@@ -261,6 +306,7 @@ pub proof fn screen_never_peeks(one: App, other: App, move: Move) {
 
   claim one.display() == other.display()
   claim one.is_allowed(move) == other.is_allowed(move)
+  claim one.can_toggle_cover() == other.can_toggle_cover()
   claim one.are_people_out() == other.are_people_out()
 
   // The viewer's sight is the only part of a Display that has a card or a size before a challenge.

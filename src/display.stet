@@ -4,7 +4,8 @@ import ./players { Players }
 import ./seats { Seat, Tokens }
 import ./sight { Histories, Sight }
 
-pub type Stage = person_turn | computer_turn | rolling | verdict | game_over
+// In a handover it's a person's turn, but they haven't uncovered their cards yet.
+pub type Stage = handover | person_turn | computer_turn | rolling | verdict | game_over
 
 pub data Display {
   players: Players,

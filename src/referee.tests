@@ -28,6 +28,8 @@ pub type Referee {
   round: Int = 1,
   // The people who were in when this round began.
   people: List<Int> = [],
+  // The person who has pressed s, until the board is covered again.
+  looking: Int? = none,
   pub readonly phase: Phase = :building,
 }
 
@@ -49,7 +51,16 @@ fn Referee.people_left(self) -> List<Int> {
 }
 
 // Whether this player's hand and sizes are on show.
-fn Referee.is_showing(self, seat: Int) -> Bool { @people == [seat] }
+fn Referee.is_showing(self, seat: Int) -> Bool { @people == [seat] or @looking == seat }
+
+fn Referee.takes_s(self) -> Bool {
+  @phase is :building and @people.size > 1 and @people.has(@turn)
+}
+
+fn Referee.waits_for_s(self) -> Bool { @takes_s() and @looking is none }
+
+// The rules were opened, or the terminal was too small.
+pub fn Referee.look_away(edit self) { @looking = none }
 
 fn Referee.is_your_turn(self) -> Bool { @phase is :building and @is_showing(@turn) }
 
@@ -60,6 +71,10 @@ pub fn Referee.press(edit self, key: Str) {
     if @is_your_turn() and 1 <= number <= @hands[@turn].size { @play(:build(number - 1)) }
   } else if key == "c" {
     if @is_your_turn() and not @track.is_empty() { @play(:challenge) }
+  } else if key == "s" {
+    if @takes_s() {
+      @looking = if @looking is none { some(@turn) } else { none }
+    }
   } else if key == " " {
     if @phase is :rolling {
       @settle()
@@ -75,6 +90,7 @@ pub fn Referee.press(edit self, key: Str) {
 
 // The key that moves the game on, for people who play as Max does.
 pub fn Referee.advice(self) -> Text {
+  if @waits_for_s() { return "s" }
   if not @is_your_turn() {
     return if @phase is :settled { "\r" } else { " " }
   }
@@ -96,6 +112,7 @@ fn Referee.sight_of(self, seat: Int) -> Sight {
 }
 
 fn Referee.play(edit self, move: Move) {
+  @looking = none
   match move {
     :build(card) => {
       @dealer.build(card)
@@ -261,6 +278,9 @@ fn Referee.news(self) -> Text {
 fn Referee.consequence(self) -> Text {
   match @phase {
     :building if not @people.has(@turn) => "{@names[@turn]} is thinking..."
+    :building if @waits_for_s() => {
+      "{@names[@turn]}'s turn. Everyone else look away, then {@names[@turn]} presses s."
+    }
     :building if @track.is_empty() => "{@whose(@turn)} turn. Build the first piece."
     :building if @hands[@turn].is_empty() and not @is_you(@turn) => {
       "{@names[@turn]} has no pieces left, and must challenge {@names[@last_builder()]}."
@@ -315,6 +335,9 @@ fn Referee.keys(self) -> Text {
   if @is_your_turn() {
     keys.add(["", "[1] build ", "[1-2] build ", "[1-3] build ", "[1-4] build "][@hands[@turn].size])
     if not @track.is_empty() { keys.add("[c] challenge ") }
+    if @takes_s() { keys.add("[s] hide cards ") }
+  } else if @waits_for_s() {
+    keys.add("[s] show cards ")
   } else if @phase is not :settled {
     keys.add("[space] hurry ")
   } else if not @is_over() {

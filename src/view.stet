@@ -17,7 +17,12 @@ const thinking_time = 1300ms
 pub fn show(edit state: App) {
   // The game is paused whenever it's out of sight, since its keys and timers aren't listened for.
   ui.with_size((columns, rows) => {
-    if columns < board.columns or rows < screen_rows { return ask_for_room() }
+    if columns < board.columns or rows < screen_rows {
+      // A resize has no handler, but covering the board on every pass is the same as doing it once.
+      state.cover()
+      return ask_for_room()
+    }
+
     padding = ((columns - board.columns) / 2, (rows - screen_rows) / 2)
     ui.column(padding: padding, () => {
       if state.is_reading_rules { show_rules(edit state) } else { show_game(edit state) }
@@ -53,6 +58,7 @@ fn handle_keys(edit state: App) {
   }
 
   if ui.is_pressed(:char('c')) { state.play_human(:challenge) }
+  if ui.is_pressed(:char('s')) { state.toggle_cover() }
 
   // These are different keys, so that an impatient player can't skip a verdict.
   if ui.is_pressed(:char(' ')) { state.hurry() }
@@ -83,6 +89,10 @@ fn key_hints(state: App) -> List<Text> {
   }
 
   if state.is_allowed(:challenge) { hints.push("[c] challenge") }
+  if state.can_toggle_cover() {
+    hints.push(if state.stage() is :handover { "[s] show cards" } else { "[s] hide cards" })
+  }
+
   if state.stage() is :computer_turn | :rolling { hints.push("[space] hurry") }
   if state.stage() is :verdict { hints.push("[enter] next round") }
   if can_start_again(state) { hints.push("[n] new game") }

@@ -341,3 +341,110 @@ test "a computer that starts a new game gets its full time to think" {
 test "the referee agrees when a long name has to be cut" {
   play_at_random(39, players.parse(each("Margaret,Ada,Max,Zed", "Ada,Max,Zed,Margaret")))
 }
+
+fn four_people() -> Terminal { start(7, players.parse("Ann,Bob,Cleo,Dmitri")) }
+
+fn is_covered_for(screen: Str, name: Str) -> Bool {
+  screen.contains("{name}'s turn. Everyone else look away, then {name} presses s.")
+    and hand_on(screen) == ""
+    and not track_on(screen).bytes.any(byte => byte.is_digit())
+}
+
+test "only s uncovers a hand, and a key that's pressed twice doesn't move for the next person" {
+  var terminal = four_people()
+  covered = terminal.screen()
+  expect is_covered_for(covered, "Ann")
+  for key in ["1", "c", " ", "\r", "n", "S", "\t"] { expect terminal.press(key) == covered }
+  expect terminal.wait(1h) == covered
+  expect hand_on(terminal.press("s")) == "hill 6 brake 2 brake 3 loop 4"
+
+  var screen = terminal.press("11")
+  expect is_covered_for(screen, "Bob") and track_on(screen) == "hill ?"
+  expect wording(screen)[1].starts_with("Ann ◆◆◆ 3 cards Bob ◆◆◆ 4 cards")
+  screen = terminal.press("s")
+  expect hand_on(screen) == "drop 1 drop 3 hill 4 brake 3" and track_on(screen) == "hill ?"
+}
+
+test "four people play a round, and all watch the run with no hand showing" {
+  var terminal = four_people()
+  var screen = terminal.press("s1s4s1s4s")
+  expect track_on(screen) == "hill 6 brake ? drop ? loop ?"
+  expect hand_on(screen) == "brake 2 brake 3 loop 4"
+
+  screen = terminal.press("c")
+  expect track_on(screen) == "hill ? brake ? drop ? loop ?"
+  while terminal.state.stage() is :rolling {
+    expect hand_on(screen) == "" and terminal.press("s") == screen
+    screen = terminal.wait(playback.tick)
+  }
+
+  expect track_on(screen) == "hill 6 brake 3 drop 4 loop 5"
+    and wording(screen).has("energy 6 3 0 4")
+  expect screen.contains("Dmitri's loop needs 5, and the marble has only 4!")
+  expect screen.contains("Dmitri built last, and loses a token.")
+  expect hand_on(screen) == "" and terminal.press("s") == screen
+
+  screen = terminal.press("\r")
+  expect screen.contains("Round 2") and is_covered_for(screen, "Dmitri")
+  expect hand_on(terminal.press("s")) == "drop 1 brake 3 loop 8 loop 9"
+}
+
+type Interruption = second_s | rules | small_terminal
+
+fn Terminal.interrupt(edit self, how: Interruption) -> Text {
+  match how {
+    :second_s => @press("s")
+    :rules => @press("?\r")
+    :small_terminal => {
+      @session.resize((60, 20))
+      expect @press("s").contains("at least 80 by 24")
+      @session.resize((80, 24))
+      @screen()
+    }
+  }
+}
+
+test "s, the rules and a small terminal cover the board without moving" {
+  var terminal = four_people()
+  covered = terminal.screen()
+  uncovered = terminal.press("s")
+  expect terminal.interrupt(each(Interruption.all)) == covered
+  expect terminal.press("1") == covered and terminal.press("s") == uncovered
+}
+
+test "the board stays covered while a computer thinks" {
+  var terminal = start(7, players.parse("Ann,ada,Bob,Zed"))
+  var screen = terminal.press("s1")
+  expect screen.contains("Ada is thinking")
+    and track_on(screen) == "hill ?"
+    and hand_on(screen) == ""
+  expect terminal.press(each("", "s")) == screen
+  expect terminal.wait(thinking_time).contains("Ada adds a brake")
+  expect is_covered_for(terminal.wait(1h), "Bob")
+  screen = terminal.press("s")
+  expect hand_on(screen) == "drop 4 hill 6 brake 4 loop 7" and track_on(screen) == "hill ? brake ?"
+}
+
+test "nothing is covered from the round after the last other person goes out" {
+  seated = players.parse("Ann,Bob,Max,Zed")
+  var table = sit_down(28, seated)
+  for round, size in [7, 7, 9] {
+    if round > 0 { table.press("\r") }
+    for key in ["s", "4", "s", "c", " "] { table.press(key) }
+    expect table.terminal.screen().contains("Ann's loop needs {size}, and the marble has only 6!")
+  }
+
+  var screen = table.terminal.screen()
+  expect wording(screen)[1].starts_with("Ann out")
+    and wording(screen)[2].starts_with("bluffed 3 of 3")
+  expect hand_on(screen) == "" and table.terminal.press("n") == screen
+
+  table.press("\r")
+  screen = table.terminal.screen()
+  expect screen.contains("Round 4") and screen.contains("Bob's turn. Build the first piece.")
+  expect hand_on(screen) == "hill 4 loop 2 loop 3 loop 4" and table.terminal.press("s") == screen
+
+  while not table.referee.can_start_again() { table.press(table.referee.advice()) }
+  screen = table.terminal.press("n")
+  expect is_covered_for(screen, "Ann") and screen == start(29, seated).screen()
+}

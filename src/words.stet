@@ -42,6 +42,10 @@ fn last_move(shown: Display) -> Text {
 fn prompt(shown: Display) -> Text {
   player = shown.players[shown.turn]
   if shown.stage is :computer_turn { return "{player.name} is thinking..." }
+  if shown.stage is :handover {
+    return "{whose(player)} turn. Everyone else look away, then {player.name} presses s."
+  }
+
   last = shown.seen.track.last() else return "{whose(player)} turn. Build the first piece."
   rival = shown.players[last.builder].name
   if shown.seen.hand.is_empty() {
