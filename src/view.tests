@@ -183,9 +183,13 @@ fn Table.watch_run(edit self) {
 }
 
 test "a game goes on by itself between the user's moves, and no frame spoils a run" {
-  // The user wins one of these games, and watches the end of the other.
-  (seed, ending) = each((eventful_win, "You win the game!"), (2, "You're out, and watching."))
-  var table = sit_down(seed)
+  // The user wins one of these games, and watches the end of another. Two people share the third.
+  (seed, seated, ending) = each(
+    (eventful_win, solo, "You win the game!"),
+    (2, solo, "You're out, and watching."),
+    (7, players.parse("Zed,Ann,Ada,Bob"), " wins the game!"),
+  )
+  var table = sit_down(seed, seated)
   while not table.referee.is_over() {
     key = table.referee.advice()
     if key != " " {
@@ -447,4 +451,63 @@ test "nothing is covered from the round after the last other person goes out" {
   while not table.referee.can_start_again() { table.press(table.referee.advice()) }
   screen = table.terminal.press("n")
   expect is_covered_for(screen, "Ann") and screen == start(29, seated).screen()
+}
+
+// Any four of these, in any order, are one to four people.
+fn random_seats(edit rng: random.Rng) -> Players {
+  var names: List<Text> = ["Ada", "Max", "Zed", "Al", "Alf", "Margaret", "Jennifer"]
+  rng.shuffle(edit names)
+  players.parse(names[..4].join(","))
+}
+
+test "the referee agrees whoever sits where, whatever is pressed or interrupted" (seed: Int) {
+  set_time_limit(120s)
+  var rng = random.new(seed)
+  var table = sit_down(seed, random_seats(edit rng))
+  keys = random_keys + ["s", "s", "s"]
+  while not table.referee.is_over() {
+    if rng.below(20) > 0 {
+      table.press(keys[rng.below(keys.size)])
+    } else {
+      table.referee.look_away()
+      screen = table.terminal.interrupt(if rng.below(2) == 0 { :rules } else { :small_terminal })
+      expect wording(screen) == table.referee.screen()
+    }
+
+    if not table.referee.can_start_again() and rng.below(20) == 0 { table.press("n") }
+  }
+
+  for key in ["s", "1", "c", " ", "\r", "n", "s"] { table.press(key) }
+}
+
+test "the longest names fit beside sixteen pieces, and a person with no cards presses s too" {
+  var table = sit_down(7, players.parse("Al,Alf,Margaret,Jennifer"))
+  for _ in 0..16 {
+    for key in ["s", "1"] { table.press(key) }
+  }
+
+  covered = table.terminal.screen()
+  expect is_covered_for(covered, "Al") and table.terminal.press("c") == covered
+  expect wording(covered).has("Al Alf Mar Jen ".repeat(4).trim())
+  for key in ["s", "c"] { table.press(key) }
+  expect table.transcript.contains("Al has no pieces left, and must challenge Jennifer.")
+  table.watch_run()
+  table.referee.press(" ")
+
+  while not table.referee.is_over() { table.press(table.referee.advice()) }
+  expect table.terminal.screen().contains(" wins the game!")
+}
+
+test "n waits until every person is out, and the computers then play on" {
+  var table = sit_down(28, players.parse("Ann,Bob,Max,Zed"))
+  while not table.referee.can_start_again() {
+    for key in ["n", "\r", "s", "c", "4", " "] { table.press(key) }
+  }
+
+  expect not table.referee.is_over()
+  table.press("\r")
+  while not table.referee.is_over() {
+    expect table.terminal.screen().contains("Only computers are left, and they play on.")
+    for key in ["s", "1", "c", table.referee.advice()] { table.press(key) }
+  }
 }
