@@ -11,11 +11,18 @@ import ./players
 import ./view
 
 // A bluffing game about a marble run.
+//
+// Up to four people can share the keyboard, as with --seats Ann,Ada,Bob,Zed.
+// Ada, Max and Zed are computers, and any other name is a person. A name is one
+// to eight English letters, isn't You, and differs from the others in its first
+// three. While two or more people are in, the board is covered. On your turn,
+// everyone else looks away, and you press s to see your cards.
 data Options {
-  seed: Int?,  // deal the same cards as another game with this seed
+  seed: Int?,    // deal the same cards as another game with this seed
+  seats: Text?,  // the four players, in playing order
 }
 
-Options is cli.Cli { seed as "--seed N" }
+Options is cli.Cli { seed as "--seed N", seats as "--seats NAMES" }
 
 // How long the program has to finish after a signal such as SIGTERM.
 const time_to_stop = 5s
@@ -34,9 +41,14 @@ fn run_on_screen(edit state: App) -> ui.Ending {
   ending
 }
 
+fn Options.players(self) -> players.Players {
+  if @seats is some(names) { players.parse(names) } else { players.solo }
+}
+
 fn main() -> u8 {
   options = cli.read<Options>("never-clear") catch e { return cli.report(e) }
-  var state = App.new(options.seed else Random.below(Int.max_value()), players.solo)
+  seated = options.players() catch e { return cli.report(cli.invalid("never-clear", e.reason)) }
+  var state = App.new(options.seed else Random.below(Int.max_value()), seated)
   ending = run_on_screen(edit state) catch e {
     return io.report(1, "never-clear: can't use the terminal: {e}")
   }

@@ -48,10 +48,53 @@ test "--seed chooses the deal, and otherwise chance does" {
   if each(true, false) { Env.arguments = ["--seed", "1"] } else { Random.below.answer_next(1) }
   Stdin.after(1s, "\r1   c ")
   Stdin.after(2s, "q")
-  expect main() == 0
+  expect main() == 0 and last_screen().contains("drop 4   hill 6   brake 3  drop 4")
+}
 
-  // Only changed cells are sent, so replay the output up to where the program leaves its screen.
+// Only changed cells are sent, so this replays the output up to where the program leaves its
+// screen.
+fn last_screen() -> Text {
   var screen = tui.Pane.new(80, 24, 0)
   _ = screen.push(Stdout.out.cut_bytes("\x1b[?1049l").0)
-  expect screen.frame(0).text().contains("drop 4   hill 6   brake 3  drop 4")
+  screen.frame(0).text()
+}
+
+test "--seats chooses the players" {
+  run_as_written()
+  Env.arguments = ["--seed", "7", "--seats", "Ann,ada,Bob,Zed"]
+  Stdin.after(1s, "\rs1")
+  Stdin.after(1m, "q")
+  expect main() == 0 and last_screen().contains("Ada adds a brake")
+  expect last_screen().contains("Bob's turn. Everyone else look away, then Bob presses s.")
+}
+
+test "bad seats are refused with their reason, before the game opens" {
+  (names, reason) = each(
+    ("Ann,Bob,Max", "exactly four names"),
+    ("Ann,Bob,Ada,Max,Zed", "exactly four names"),
+    ("Ann,,Max,Zed", "an empty name"),
+    ("Ann,B0b,Max,Zed", "isn't all English letters"),
+    ("Alexandra,Bob,Max,Zed", "more than eight letters"),
+    ("you,Bob,Max,Zed", "the name \"You\""),
+    ("Ann,Max,Max,Zed", "the same first three letters"),
+    ("Ann,anna,Max,Zed", "the same first three letters"),
+  )
+  Env.arguments = ["--seats", names]
+  expect main() == 2 and Stdout.out.is_empty() and Log.lines.any(line => line.contains(reason))
+}
+
+// No key or timer comes with a resize, so this needs the real event loop as well as a Session.
+test "a terminal that shrinks and grows back covers the board, unless it stayed large enough" {
+  run_as_written()
+  (columns, rows, is_covered) = each((60, 20, true), (79, 24, true), (100, 30, false))
+  Env.arguments = ["--seed", "7", "--seats", "Ann,Bob,Cleo,Dmitri"]
+  Stdin.after(1s, "\rs")
+  Terminal.after(2s, columns, rows)
+  Signals.after(2s, :winch)
+  Terminal.after(3s, 80, 24)
+  Signals.after(3s, :winch)
+  Stdin.after(4s, "q")
+  expect main() == 0
+  expect last_screen().contains("Ann presses s") == is_covered
+  expect last_screen().contains("hill 6") != is_covered
 }

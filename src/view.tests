@@ -261,6 +261,11 @@ test "the rules page gives the rules that are played" {
     """)
   expect page.contains("with 4 cards each") and page.contains("starts with 6 energy")
   expect page.contains("starts with 3 tokens")
+  expect page.contains("""
+    Up to four people can share the keyboard: start with --seats Ann,Bob,Max,Zed.
+    While two or more are in, the board is covered. On your turn, the others look
+    away and you press s to see your cards. Your move, or s, covers them again.
+    """)
 }
 
 test "the rules come first, and reading them again pauses the game" {
