@@ -62,7 +62,11 @@ spec fn keeps_score(before: Display, after: Display) -> Bool {
   }
 }
 
-pub fn App.new(seed: Int, players: Players) -> App { App { seed, players, game: Game.new(seed) } }
+pub fn App.new(seed: Int, players: Players) -> App {
+  claim result.players == players and not result.is_uncovered
+
+  App { seed, players, game: Game.new(seed) }
+}
 
 pub fn App.stage(self) -> Stage {
   shown = @reveal else return @turn_stage()
@@ -101,7 +105,7 @@ fn App.viewer(self) -> Seat? {
 
 pub fn App.display(self) -> Display {
   // The rules are proved of the game, so the screen mustn't be told anything else.
-  claim result.players == @players
+  claim result.players == @players and result.viewer == @viewer()
   claim result.turn == @game.turn and result.cards_held == @game.cards_held()
   claim result.seen == @game.seen_by(result.viewer) and result.showdown == @reveal?.showdown
   claim if @reveal is none {
@@ -274,8 +278,42 @@ pub proof fn the_game_goes_on(state: App) {
     state.is_allowed(:build(0)) or state.is_allowed(:challenge)
   }
 
+  // The game moves by itself for computers, and never for a person.
+  claim (state.stage() is :computer_turn)
+    == (state.reveal is none and not is_playing(state, state.game.turn))
   claim (state.stage() is :game_over) == (seats.winner(state.display().tokens) is not none)
   claim 1 <= state.display().round <= 11
+}
+
+// What a friend who looks at the screen mustn't learn, and mustn't be able to do.
+pub proof fn friends_never_peek(state: App, one: Seat, other: Seat, move: Move) {
+  require one != other and is_playing(state, one) and is_playing(state, other)
+
+  spec shown = state.display()
+  claim if state.is_uncovered {
+    is_playing(state, shown.turn) and shown.viewer == some(shown.turn) and shown.showdown is none
+  } else {
+    shown.viewer is none
+      and shown.seen.hand.is_empty()
+      and every built in shown.seen.track { built.size is none }
+      and not state.is_allowed(move)
+  }
+
+  // Whoever has the turn can get at their cards, and nobody else can.
+  claim state.can_toggle_cover() == (shown.showdown is none and is_playing(state, shown.turn))
+}
+
+// With one person in, the screen is theirs and s does nothing. With none, it's nobody's.
+pub proof fn one_person_needs_no_cover(state: App, seat: Seat) {
+  require every other in 0..seat_count { other == seat or not is_playing(state, other) }
+
+  claim state.display().viewer == if is_playing(state, seat) { some(seat) } else { none }
+  claim state.stage() is not :handover and not state.can_toggle_cover()
+}
+
+// A person sits here, and was in when the round on the screen began.
+spec fn is_playing(state: App, seat: Seat) -> Bool {
+  state.players[seat].temperament is none and state.game.tokens[seat] > 0
 }
 
 // Nothing calls this. It proves that a computer really plays the same move in any two games that
