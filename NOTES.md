@@ -1,7 +1,8 @@
 # Notes
 
 ## Open questions
-None.
+- **Should Ctrl-Z cover the board?** The ticket lists what covers it, and suspending the game isn't
+  there. So a hand that was showing is showing again after `fg`.
 
 ## Rules that must always hold
 1. **The marble obeys the numbers.** It clears a loop only if it arrives with at least the loop's

@@ -1,10 +1,10 @@
 # It'll Never Clear the Loop
 
-A bluffing game for the terminal. You and three computer players take turns adding pieces to one
-marble run. Everyone sees a piece's shape, but only its builder knows its size, and adding one is a
-claim that the marble can still finish. If you don't believe it, challenge the last builder. The
-pieces turn over, the marble runs, and whoever was wrong gives up one of their three tokens. The
-last player with a token wins.
+A bluffing game for one to four people at a terminal, with computers in the other seats. Four
+players take turns adding pieces to one marble run. Everyone sees a piece's shape, but only its
+builder knows its size, and adding one is a claim that the marble can still finish. If you don't
+believe it, challenge the last builder. The pieces turn over, the marble runs, and whoever was wrong
+gives up one of their three tokens. The last player with a token wins.
 
 ```text
   ⢄
@@ -21,16 +21,18 @@ last player with a token wins.
 It needs a UTF-8 terminal of at least 80 by 24.
 
     stet build
-    tmp/main             # a new game
-    tmp/main --seed 7    # the same deals every time
+    tmp/main                            # you against three computers
+    tmp/main --seed 7                   # the same deals every time
+    tmp/main --seats Ann,Ada,Bob,Zed    # two people and two computers
 
 | Key | What it does |
 |-|-|
 | 1 to 4 | Builds that card |
 | c | Challenges the last builder |
+| s | Shows or hides your cards, on your turn in a covered round |
 | Space | Hurries a computer or the marble |
 | Enter | Starts the next round |
-| n | Starts a new game, once you're out or the game is over |
+| n | Starts a new game with the same seats, once every person is out or the game is over |
 | ? | Shows the rules |
 | q | Quits |
 
@@ -47,6 +49,21 @@ the first piece that needs more than it has.
 Ada is careful, Max likes a big piece, and Zed is quick to challenge. They all remember whose pieces
 have stopped the marble.
 
+## Sharing the keyboard
+`--seats` names the four players in playing order. Ada, Max and Zed, in any capitals, are the
+computers, and any other name is a person. A name is one to eight English letters, and isn't "You".
+No two may have the same first three letters, ignoring capitals. Anything else is refused, with the
+reason and exit status 2.
+
+In a round that begins with two or more people still in, the board is covered: it shows no hand, and
+every size is "?" until a challenge. On your turn, everyone else looks away, and you press s to see
+your cards and the sizes of your own pieces. Only then can you build or challenge. The board is
+covered again as soon as you move, press s again, open the rules or make the terminal too small.
+Everyone watches the run and the verdict.
+
+In a round that begins with one person still in, nothing is covered. With none, the computers play
+on.
+
 ## What's proved
 - **The marble.** Its energy at each joint follows the last two columns of the table above, and it
   stops at the first piece that it's too slow for, and nowhere else. It never clears a loop with
@@ -56,13 +73,19 @@ have stopped the marble.
   way, and only when the marble's run ends.
 - **Bluffs.** Each hill, brake and loop that the marble reached goes on its builder's record, and
   only the one that stopped it counts as a bluff.
-- **No peeking.** The move that a computer plays doesn't depend on which cards other players hold,
-  on the sizes of their pieces, or on the next deal. Nor does anything that the board is drawn from,
-  apart from the track once a challenge has turned it over.
+- **No peeking.** Wherever it sits, the move that a computer plays doesn't depend on which cards
+  other players hold, on the sizes of their pieces, or on the next deal. What the board is drawn
+  from depends on nobody's cards or sizes but those of the person whose cards are on show, apart
+  from the track once a challenge has turned it over.
+- **Covering up.** In a round that begins with two or more people in, nobody's cards are on show
+  until the person whose turn it is asks, and then only theirs. A move, a second request or opening
+  the rules covers them again, and nothing but a request uncovers them. With one person in, theirs
+  are always on show.
 - **No switching.** The card that you choose leaves your hand and goes on the end of the track, as a
   computer's does. It stays as it is, and a challenge runs the marble over exactly those pieces.
 - **Nobody moves for you.** A computer makes one move on its own turn. Waiting, hurrying and reading
-  the rules never build or challenge in your name.
+  the rules never build or challenge in a person's name. In a covered round, a person can move only
+  while their own cards are on show, and can always ask for them on their turn.
 - **The deal.** Each player who is still in gets a full hand. No deal has more of a card than the
   deck does.
 - **The game ends.** After a piece is built, the turn goes to the next player who has tokens. Until
@@ -75,10 +98,13 @@ The proofs stop at `App`, in src/app.stet. They cover the moves that it's asked 
 ## What's only tested
 - The screen and the keys. Whole games are played beside a referee, src/referee.tests, which is a
   plain second version of the rules. After each key, every word and number on the board has to be
-  what the referee expects, including the cards' small print, the bluff counts and the winner.
+  what the referee expects, including the cards' small print, the bluff counts and the winner. The
+  games have one to four people, in any seats.
+- That s is the only key that asks to see a hand, and that a terminal that's too small covers it.
+- Which names `--seats` accepts, who is a computer, and that long names fit the screen.
 - That the timers move the game on and pause when they should, and that no frame of a run spoils its
   result.
-- That n can't throw away a game that you could still win, and that it starts a fresh one.
+- That n can't throw away a game that a person could still win, and that it starts a fresh one.
 - The picture of the track, some of the colors, and the numbers on the page of rules.
 - That the deck has the sizes in the table, that a hand is four cards, that the marble starts with 6,
   and that each deal is fresh and fair.
@@ -94,7 +120,8 @@ checked as the game runs.
 |-|-|
 | piece, deck, marble | The pieces, and the marble's run |
 | seats, game, sight | Turns, tokens and challenges, and what each player may know |
-| certainty, odds, computer, players | The computer players |
+| players | Who sits where, and the names that are allowed |
+| certainty, odds, computer | The computer players |
 | app, display, playback | The state of the interface, what the screen may know, and the timing of a run |
 | view, board, help, words | The keys, the screens and their text |
 | track, rails, dots | The picture of the track |
