@@ -472,7 +472,9 @@ test "the referee agrees whoever sits where, whatever is pressed or interrupted"
   keys = random_keys + ["s", "s", "s"]
   while not table.referee.is_over() {
     if rng.below(20) > 0 {
-      table.press(keys[rng.below(keys.size)])
+      // Most keys do nothing at any one time, so half of them are chosen to move the game on.
+      key = if rng.below(2) == 0 { table.referee.advice() } else { keys[rng.below(keys.size)] }
+      table.press(key)
     } else {
       table.referee.look_away()
       screen = table.terminal.interrupt(if rng.below(2) == 0 { :rules } else { :small_terminal })
