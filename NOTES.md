@@ -1,8 +1,10 @@
 # Notes
 
 ## Open questions
-- **Should Ctrl-Z cover the board?** The ticket lists what covers it, and suspending the game isn't
-  there. So a hand that was showing is showing again after `fg`.
+- **Is a public forecast right for a covered board?** The ticket has the forecast go by the person
+  who moves next, even while they wait. On a covered board that would break rule 3: after Ann's
+  hidden hill 6, "with 3" tells everyone its size. So until that person presses s, the line goes by
+  the shapes and the whole deck. The other way to keep rule 3 is to show no line until then.
 
 ## Rules that must always hold
 1. **The marble obeys the numbers.** It clears a loop only if it arrives with at least the loop's
@@ -20,6 +22,8 @@
    the turn has a move, and the game ends with one winner.
 6. **Nobody moves for a person.** In a covered round, they build or challenge only while their own
    cards are showing.
+7. **The forecast is never wrong.** If the track is challenged, "will" finishes, "can't" stops, and
+   a marble that finishes has an energy within the numbers shown.
 
 ## Other rules
 - A loop's requirement is its size, and is hidden like any other.
@@ -36,6 +40,7 @@
 - In a covered round, s works only on a person's turn, and 1 to 4 and c only after it, even for a
   person with no cards. The board is covered again when they move, press s again, open the rules or
   make the terminal too small. Only the move ends their turn.
+- Ctrl-Z leaves the board as it was, so a hand that was showing is showing again after `fg`.
 - The run and the verdict of a covered round show no hand, and every size starts as "?".
 - Hands aren't refilled during a round, so a player with no cards has to challenge. An empty track
   can't be challenged.
@@ -48,6 +53,12 @@
   card will be challenged.
 - The computers' odds needn't be exact while the result is in doubt.
 - Once every person is out, the computers play on, and no sizes are shown until each challenge.
+- The forecast is in the row above the commentary, from a round's first piece until the challenge,
+  whoever's turn it is. It says that the marble will, may or can't finish, with the least and the
+  most energy of the runs that finish.
+- The forecast goes by the person whose cards are on show. Their pieces have their real sizes. Each
+  other piece, on its own, may be any size of which they don't have every copy, in their hand or on
+  the track. With nobody's cards on show, it goes by the shapes and the whole deck.
 - The game is paused while the rules are open or the terminal is too small.
 - On a track of nine pieces or more, a label is an initial and a size, such as `L7` for a loop.
 - A new game keeps the seats, takes the next seed, and forgets past bluffs. Nothing is saved, and q
