@@ -15,13 +15,7 @@ pub fn chance_to_finish(seen: Sight) -> F64 {
   for at, next in seen.track {
     invariant is_at_most(chances, marble.launch_energy + largest_size * at)
 
-    candidates: List<Piece> = if next.size is some(size) {
-      [Piece { shape: next.shape, size }]
-    } else {
-      seen.unseen_cards(next.shape)
-    }
-
-    chances = roll_over(chances, candidates, bluff_weight(seen.histories[next.builder]))
+    chances = roll_over(chances, seen.candidates(next), bluff_weight(seen.histories[next.builder]))
   }
 
   chances.values().sum()

@@ -24,3 +24,9 @@ pub fn Sight.unseen_cards(self, shape: Shape) -> List<Piece> {
 
   cards
 }
+
+// Returns the cards that this piece could be, taken on its own.
+pub fn Sight.candidates(self, built: SeenPiece) -> List<Piece> {
+  size = built.size else return @unseen_cards(built.shape)
+  [Piece { shape: built.shape, size }]
+}
