@@ -14,6 +14,7 @@ pub const rows = 23
 
 const seats_row = 2
 const track_row = 4
+const forecast_row = 15
 const commentary_row = 16
 const deck_row = 18
 const hand_row = 19
@@ -33,6 +34,10 @@ pub fn draw(edit frame: Frame, shown: Display) {
   for seat in 0..seat_count { draw_seat(edit frame, shown, seat) }
 
   frame.put_frame(0, track_row, track.draw(scene(shown), columns))
+
+  if shown.forecast() is some(outlook) {
+    frame.put(1, forecast_row, words.forecast_line(outlook), Style {})
+  }
 
   (news, consequence) = words.commentary(shown)
   frame.put(1, commentary_row, news, Style {})

@@ -1,4 +1,5 @@
 // All that the board is drawn from. It holds no Game, so the drawing has no secret to let slip.
+import ./forecast { Forecast }
 import ./game { Showdown }
 import ./players { Players }
 import ./seats { Seat, Tokens }
@@ -25,4 +26,11 @@ pub data Display {
   // After a challenge, what it turned up, and how long that has been playing.
   showdown: Showdown?,
   ticks: Size,
+}
+
+// This goes by the cards that are on show, and not by the person who moves next. On a covered
+// board, their forecast would tell everyone their sizes.
+pub fn Display.forecast(self) -> Forecast? {
+  if @seen.track.is_empty() or @showdown is not none { return none }
+  forecast.from_sight(@seen)
 }

@@ -3,7 +3,7 @@
 // Don't share any more with the real code, or one slip would change both.
 import ./computer { Move, Temperament }
 import ./game { Game, Placed }
-import ./piece { Piece }
+import ./piece { Piece, Shape }
 import ./sight { History, SeenPiece, Sight }
 
 table temperament_of(name: Str) -> Temperament? {
@@ -11,6 +11,14 @@ table temperament_of(name: Str) -> Temperament? {
   "Max" => :brash
   "Zed" => :jumpy
   else  => none
+}
+
+// How many cards the deck has of each size, from 0 up.
+table copies_in_deck(shape: Shape) -> List<Int> {
+  :drop  => [0, 1, 2, 2, 2, 1]
+  :hill  => [0, 0, 1, 0, 2, 0, 2, 0, 1]
+  :brake => [0, 1, 2, 2, 1]
+  :loop  => [0, 0, 1, 1, 2, 2, 1, 1, 1, 1]
 }
 
 pub type Phase = building | rolling | settled
@@ -213,6 +221,7 @@ fn Referee.screen_showing(self, turned_over: Int, joints: Int) -> List<Text> {
     "energy {@energies()[..joints].map(energy => "{energy}").join(" ")}",
     List.filled_by(@track.size, at => @label(at, at < turned_over)).join(" "),
     @track.map(placed => @name_under_piece(placed.builder)).join(" "),
+    @forecast(),
     @news(),
     @consequence(),
     "Sizes: drops 1-5, hills 2-8, brakes 1-4, loops 2-9",
@@ -257,6 +266,52 @@ fn Referee.says(self, seat: Int, verb: Str) -> Text {
 
 fn Referee.whose(self, seat: Int) -> Text {
   if @is_you(seat) { "Your" } else { "{@names[seat]}'s" }
+}
+
+fn Referee.forecast(self) -> Text {
+  if @phase is not :building or @track.is_empty() { return "" }
+
+  // The energies of the runs that are still going, with none for the runs that have stopped.
+  var runs: List<Int?> = [6]
+  for placed in @track {
+    var after = List<Int?>()
+    for piece in @could_be(placed) {
+      for run in runs { after.push_unique(energy_after(run, piece)) }
+    }
+
+    runs = after
+  }
+
+  finishes = runs.filter_map(run => run).sorted()
+  if finishes.is_empty() { return "Forecast: it can't finish." }
+  verb = if runs.has(none) { "may" } else { "will" }
+  most = if finishes.size == 1 { "" } else { " to {finishes[finishes.size - 1]}" }
+  "Forecast: it {verb} finish, with {finishes[0]}{most}."
+}
+
+fn energy_after(run: Int?, piece: Piece) -> Int? {
+  energy = try run
+  if piece.shape is :drop { return energy + piece.size }
+  if energy >= piece.size { energy - cost(piece) } else { none }
+}
+
+// What this piece could be, for all that the screen shows.
+fn Referee.could_be(self, placed: Placed) -> List<Piece> {
+  if @is_showing(placed.builder) { return [placed.piece] }
+
+  var on_show = @track.filter(other => @is_showing(other.builder)).map(other => other.piece)
+  for seat in @people {
+    if @is_showing(seat) { on_show += @hands[seat] }
+  }
+
+  var pieces = List<Piece>()
+  for size, copies in copies_in_deck(placed.piece.shape) {
+    if copies == 0 { continue }
+    piece = Piece { shape: placed.piece.shape, size }
+    if on_show.count(card => card == piece) < copies { pieces.push(piece) }
+  }
+
+  pieces
 }
 
 fn Referee.news(self) -> Text {

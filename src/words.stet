@@ -1,5 +1,6 @@
 // What the screen says about the play.
 import ./display { Display }
+import ./forecast { Forecast, Spread }
 import ./game { Showdown }
 import ./piece { Piece }
 import ./players { Player, Players }
@@ -13,6 +14,18 @@ pub fn commentary(shown: Display) -> (Text, Text) {
   }
 
   (outcome(shown.players, showdown), penalty(shown.players, showdown, shown.tokens))
+}
+
+pub fn forecast_line(outlook: Forecast) -> Text {
+  match outlook {
+    :will_finish(spread) => "Forecast: it will finish, with {amount(spread)}."
+    :may_finish(spread) => "Forecast: it may finish, with {amount(spread)}."
+    :cannot_finish => "Forecast: it can't finish."
+  }
+}
+
+fn amount(spread: Spread) -> Text {
+  if spread.least == spread.most { "{spread.least}" } else { "{spread.least} to {spread.most}" }
 }
 
 pub fn effect(card: Piece) -> Text {
