@@ -1,6 +1,6 @@
 // What the marble would have left at the end of the track, for all that one player can see.
-import ./marble
-import ./piece { Energy }
+import ./marble { is_too_slow }
+import ./piece { Energy, Piece, leaves_with }
 import ./sight { Sight }
 
 // The least and the most energy at the end of the track, over the runs that finish.
@@ -10,20 +10,76 @@ pub type Forecast = will_finish(Spread) | may_finish(Spread) | cannot_finish
 
 // Each hidden piece is taken on its own, even if two would then be the same card.
 pub fn from_sight(seen: Sight) -> Forecast {
+  spec end = seen.track.size
+  claim match result {
+    :will_finish(spread) => is_exact(spread, seen) and not can_stop_before(seen, end)
+    :may_finish(spread) => is_exact(spread, seen) and can_stop_before(seen, end)
+    :cannot_finish => every energy: Int { not can_reach(seen, end, energy) }
+  }
+
   // The least and the most aren't enough to carry along, since a piece may stop the slowest runs.
   var energies = Set.of<Energy>([marble.launch_energy]), can_stop = false
-  for next in seen.track {
-    var after = Set<Energy>()
-    for card in seen.candidates(next) {
-      for arriving in energies {
-        if card.pass(arriving) is some(leaving) { after.add(leaving) } else { can_stop = true }
-      }
-    }
+  for at, next in seen.track {
+    invariant every energy: Energy { energies.has(energy) == can_reach(seen, at, energy) }
+    invariant can_stop == can_stop_before(seen, at)
 
-    energies = after
+    cards = seen.candidates(next)
+    if cards.any(card => energies.any(arriving => card.pass(arriving) is none)) { can_stop = true }
+    energies = roll_over(energies, cards)
   }
 
   endings = energies.keys()
   (some(least), some(most)) = (endings.min(), endings.max()) else return :cannot_finish
   if can_stop { :may_finish(Spread { least, most }) } else { :will_finish(Spread { least, most }) }
+}
+
+// Returns each energy that the marble could leave with, if the piece is one of these cards.
+fn roll_over(before: Set<Energy>, cards: [Piece]) -> Set<Energy> {
+  claim every leaving: Energy {
+    result.has(leaving) == any card in cards {
+      any arriving in before { passes(card, arriving, leaving) }
+    }
+  }
+
+  var after = Set<Energy>()
+  for card in cards {
+    for arriving in before {
+      if card.pass(arriving) is some(leaving) { after.add(leaving) }
+    }
+  }
+
+  after
+}
+
+spec fn passes(card: Piece, arriving: Int, leaving: Int) -> Bool {
+  not is_too_slow(arriving, card) and leaves_with(card, arriving, leaving)
+}
+
+// With some possible sizes, the marble gets to this joint with this energy.
+spec fn can_reach(seen: Sight, joint: Int, energy: Int) -> Bool {
+  claim if result { energy >= 0 }
+
+  if not 1 <= joint <= seen.track.size { return joint == 0 and energy == marble.launch_energy }
+  any card: Piece, arriving: Int {
+    seen.could_be(seen.track[joint - 1], card)
+      and can_reach(seen, joint - 1, arriving)
+      and passes(card, arriving, energy)
+  }
+}
+
+// With some possible sizes, the marble never gets to this joint.
+spec fn can_stop_before(seen: Sight, joint: Int) -> Bool {
+  if not 1 <= joint <= seen.track.size { return false }
+  can_stop_before(seen, joint - 1) or any card: Piece, arriving: Int {
+    seen.could_be(seen.track[joint - 1], card)
+      and can_reach(seen, joint - 1, arriving)
+      and is_too_slow(arriving, card)
+  }
+}
+
+spec fn is_exact(spread: Spread, seen: Sight) -> Bool {
+  end = seen.track.size
+  can_reach(seen, end, spread.least) and can_reach(seen, end, spread.most) and every energy: Int {
+    if can_reach(seen, end, energy) { spread.least <= energy <= spread.most }
+  }
 }

@@ -41,6 +41,6 @@ spec fn follows_pieces(track: [Piece], joints: [Energy]) -> Bool {
     }
 }
 
-spec fn is_too_slow(energy: Int, next: Piece) -> Bool {
+pub spec fn is_too_slow(energy: Int, next: Piece) -> Bool {
   next.shape is not :drop and energy < next.size
 }
