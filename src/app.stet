@@ -1,6 +1,7 @@
 // The state of the interface, and what the user and the passing of time can do to it.
 import ./computer { Move }
 import ./display { Display, Stage }
+import ./forecast { comes_true }
 import ./game { Game, Showdown, is_recorded, is_settled, keeps_track, look_alike, moves_left }
 import ./playback
 import ./players { Players, people_in }
@@ -301,6 +302,19 @@ pub proof fn friends_never_peek(state: App, one: Seat, other: Seat, move: Move) 
 
   // Whoever has the turn can get at their cards, and nobody else can.
   claim state.can_toggle_cover() == (shown.showdown is none and is_playing(state, shown.turn))
+}
+
+// If the track is challenged, the marble does what the line said, whoever's cards were on show.
+pub proof fn the_forecast_is_never_wrong(state: App, showdown: Showdown, next: Game) {
+  require is_settled(state.game, showdown, next)
+
+  claim if state.reveal is none {
+    state.display().forecast() is some(outlook)
+      and comes_true(outlook, showdown.track.size, showdown.joints)
+  }
+
+  game.no_piece_is_ruled_out(state.game, state.viewer())
+  forecast.covers_every_run(state.display().seen, state.game.pieces(), showdown.joints)
 }
 
 // With one person in, the screen is theirs and s does nothing. With none, it's nobody's.

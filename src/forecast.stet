@@ -1,6 +1,6 @@
 // What the marble would have left at the end of the track, for all that one player can see.
 import ./marble { is_too_slow }
-import ./piece { Energy, Piece, leaves_with }
+import ./piece { Energy, Piece, largest_size, leaves_with }
 import ./sight { Sight }
 
 // The least and the most energy at the end of the track, over the runs that finish.
@@ -10,6 +10,7 @@ pub type Forecast = will_finish(Spread) | may_finish(Spread) | cannot_finish
 
 // Each hidden piece is taken on its own, even if two would then be the same card.
 pub fn from_sight(seen: Sight) -> Forecast {
+  claim never panics
   spec end = seen.track.size
   claim match result {
     :will_finish(spread) => is_exact(spread, seen) and not can_stop_before(seen, end)
@@ -23,8 +24,14 @@ pub fn from_sight(seen: Sight) -> Forecast {
     invariant every energy: Energy { energies.has(energy) == can_reach(seen, at, energy) }
     invariant can_stop == can_stop_before(seen, at)
 
+    // This limits the energies, to show that they can't overflow.
+    invariant every energy in energies { energy <= marble.launch_energy + largest_size * at }
+
     cards = seen.candidates(next)
-    if cards.any(card => energies.any(arriving => card.pass(arriving) is none)) { can_stop = true }
+    if cards.any(card => energies.any(arriving => arriving < card.requirement())) {
+      can_stop = true
+    }
+
     energies = roll_over(energies, cards)
   }
 
@@ -82,4 +89,23 @@ spec fn is_exact(spread: Spread, seen: Sight) -> Bool {
   can_reach(seen, end, spread.least) and can_reach(seen, end, spread.most) and every energy: Int {
     if can_reach(seen, end, energy) { spread.least <= energy <= spread.most }
   }
+}
+
+// What the line promises of a run over a track of this many pieces.
+pub spec fn comes_true(outlook: Forecast, pieces: Int, joints: [Energy]) -> Bool {
+  has_finished = 0 <= pieces < joints.size
+  match outlook {
+    :will_finish(spread) => has_finished and spread.least <= joints[pieces] <= spread.most
+    :may_finish(spread) => not has_finished or spread.least <= joints[pieces] <= spread.most
+    :cannot_finish => not has_finished
+  }
+}
+
+pub proof fn covers_every_run(seen: Sight, pieces: [Piece], joints: [Energy]) {
+  require seen.could_have(pieces) and marble.is_true_run(pieces, joints)
+
+  claim comes_true(from_sight(seen), pieces.size, joints)
+
+  prove every at in 0..joints.size { can_reach(seen, at, joints[at]) }
+  prove every at in joints.size..=pieces.size { can_stop_before(seen, at) }
 }

@@ -28,6 +28,10 @@ pub type Game {
   claim if @track.last() is some(last) { last.builder != @turn and @tokens[last.builder] > 0 }
   // When there's nobody to challenge, there's a piece to build.
   claim if @track.is_empty() { not @hands[@turn].is_empty() }
+  // The hands and the track together never have more of a card than the deck does.
+  claim every card: Piece {
+    copies_held(@hands, card) + copies_built(@track, card) <= deck.cards().count_of(card)
+  }
   // A round has only the pieces that were dealt, so no count of them can overflow.
   claim @track.size + @hands.sum(hand => hand.size) <= full_deal
   claim every seat in 0..seat_count {
@@ -99,6 +103,10 @@ fn deal(edit rng: random.Rng, tokens: Tokens) -> Hands {
 
 spec fn copies_held(hands: Hands, card: Piece) -> Int { hands.sum(hand => hand.count_of(card)) }
 
+spec fn copies_built(track: [Placed], card: Piece) -> Int {
+  track.count(placed => placed.piece == card)
+}
+
 spec fn is_full_deal(hands: Hands, tokens: Tokens) -> Bool {
   every seat in 0..seat_count {
     hands[seat].size == if tokens[seat] > 0 { hand_size } else { 0 }
@@ -152,6 +160,29 @@ pub proof fn nobody_peeks(one: Game, other: Game, seat: Seat?) {
 
   claim one.seen_by(seat) == other.seen_by(seat)
 }
+
+// What a player rules out, from the cards that they've had, is never what's really there.
+pub proof fn no_piece_is_ruled_out(game: Game, seat: Seat?) {
+  claim game.seen_by(seat).could_have(game.pieces())
+
+  spec seen = game.seen_by(seat)
+  prove every at in 0..game.track.size { seen.could_be(seen.track[at], game.track[at].piece) } by {
+    known_copies_are_built(seen.track, game.track, seat, at)
+  }
+}
+
+// A hidden piece is one more copy of its card than the player knows to be on the track.
+proof fn known_copies_are_built(seen: [SeenPiece], track: [Placed], seat: Seat?, hidden: Int) {
+  require seen.size == track.size and 0 <= hidden < track.size
+  require every at in 0..track.size { shows(seen[at], track[at], seat) }
+
+  spec card = track[hidden].piece
+  claim if seen[hidden].size is none {
+    seen.count(built => built.is_known_as(card)) < copies_built(track, card)
+  }
+}
+
+pub spec fn Game.pieces(self) -> [Piece] { @track.map(placed => placed.piece) }
 
 pub fn Game.cards_held(self) -> List<Size> {
   claim result.size == seat_count

@@ -18,7 +18,7 @@ test "the challenger pays if the marble finishes" {
 }
 
 test "the last builder pays if the marble stops, even at someone else's piece" {
-  var game = dealt([[loop_of(7)], [drop(6)], [], []])
+  var game = dealt([[loop_of(7)], [drop(5)], [], []])
   game.build(0)
   game.build(0)
   expect game.challenge().stopper() == Placed { builder: 0, piece: loop_of(7) }

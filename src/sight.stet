@@ -66,3 +66,8 @@ pub fn Sight.candidates(self, built: SeenPiece) -> List<Piece> {
   size = built.size else return @unseen_cards(built.shape)
   [Piece { shape: built.shape, size }]
 }
+
+// The track could be these pieces.
+pub spec fn Sight.could_have(self, pieces: [Piece]) -> Bool {
+  pieces.size == @track.size and every at in 0..pieces.size { @could_be(@track[at], pieces[at]) }
+}
