@@ -15,6 +15,7 @@ gives up one of their three tokens. The last player with a token wins.
  energy  6
            brake 2  brake ?  drop ?   loop ?
              You      Ada      Max      Zed
+ Forecast: it may finish, with 1 to 7.
 ```
 
 ## Playing
@@ -49,6 +50,26 @@ the first piece that needs more than it has.
 Ada is careful, Max likes a big piece, and Zed is quick to challenge. They all remember whose pieces
 have stopped the marble.
 
+## The forecast
+From a round's first piece until the challenge, a line under the track adds it up for you.
+
+| The line | What it means |
+|-|-|
+| Forecast: it will finish, with 1 to 8. | No possible sizes stop the marble |
+| Forecast: it may finish, with 0 to 2. | Some do, and some don't |
+| Forecast: it can't finish. | All do |
+
+The numbers are the least and the most energy at the end of the track, over the runs that finish. If
+they're equal, there's just one.
+
+It goes by the person whose cards are on show. Their own pieces have their real sizes. Any other
+piece may be any size of its shape in the deck, unless every copy of that card is in their hand or
+among their pieces. Each piece is taken on its own, even if two would then be the same card, so
+"may" can hide a result that's already certain. Bluff records don't count.
+
+While the board is covered, and once every person is out, it goes by the shapes and the whole deck.
+So in a covered round, the line becomes your own only when you press s.
+
 ## Sharing the keyboard
 `--seats` names the four players in playing order. Ada, Max and Zed, in any capitals, are the
 computers, and any other name is a person. A name is one to eight English letters, and isn't "You".
@@ -77,6 +98,11 @@ on.
   other players hold, on the sizes of their pieces, or on the next deal. What the board is drawn
   from depends on nobody's cards or sizes but those of the person whose cards are on show, apart
   from the track once a challenge has turned it over.
+- **The forecast.** There's one from the first piece until the challenge, and it's never wrong: if
+  the track is challenged, "will" finishes, "can't" stops, and a marble that finishes has an energy
+  within the numbers. It's also exact for the sizes that count as possible. Some run ends with each
+  of its two numbers, and it says "may" only if one run finishes and another stops. It's worked out
+  from what the board is drawn from, so it can't peek either.
 - **Covering up.** In a round that begins with two or more people in, nobody's cards are on show
   until the person whose turn it is asks, and then only theirs. A move, a second request or opening
   the rules covers them again, and nothing but a request uncovers them. With one person in, theirs
@@ -86,20 +112,23 @@ on.
 - **Nobody moves for you.** A computer makes one move on its own turn. Waiting, hurrying and reading
   the rules never build or challenge in a person's name. In a covered round, a person can move only
   while their own cards are on show, and can always ask for them on their turn.
-- **The deal.** Each player who is still in gets a full hand. No deal has more of a card than the
-  deck does.
+- **The deal.** Each player who is still in gets a full hand. The hands and the track together never
+  have more of a card than the deck does.
 - **The game ends.** After a piece is built, the turn goes to the next player who has tokens. Until
   just one player has any, there's always a legal move, and nobody makes an illegal one. Each move
   brings the end closer, and there are at most eleven rounds. No move crashes or runs forever.
 
 The proofs stop at `App`, in src/app.stet. They cover the moves that it's asked to make and the
-`Display` that it gives out, but not the code that reads the keys or draws.
+`Display` that it gives out, with its forecast, but not the code that reads the keys or draws.
 
 ## What's only tested
 - The screen and the keys. Whole games are played beside a referee, src/referee.tests, which is a
   plain second version of the rules. After each key, every word and number on the board has to be
   what the referee expects, including the cards' small print, the bluff counts and the winner. The
   games have one to four people, in any seats.
+- The forecast's wording and its row, and that there's no line on an empty track or after a
+  challenge.
+- That a seed and the same moves give the same game as they did before, for two recorded games.
 - That s is the only key that asks to see a hand, and that a terminal that's too small covers it.
 - Which names `--seats` accepts, who is a computer, and that long names fit the screen.
 - That the timers move the game on and pause when they should, and that no frame of a run spoils its
@@ -120,6 +149,7 @@ checked as the game runs.
 |-|-|
 | piece, deck, marble | The pieces, and the marble's run |
 | seats, game, sight | Turns, tokens and challenges, and what each player may know |
+| forecast | The energy that a track could end with |
 | players | Who sits where, and the names that are allowed |
 | certainty, odds, computer | The computer players |
 | app, display, playback | The state of the interface, what the screen may know, and the timing of a run |
