@@ -86,27 +86,28 @@ In a round that begins with one person still in, nothing is covered. With none, 
 on.
 
 ## What's proved
+The proofs cover the game itself, up to `App` in src/app.stet. Reading the keys and drawing the
+screen are only tested. And the game can't tell who is at the keyboard: whoever presses a key on a
+person's turn counts as that person.
+
 - **The marble.** Its energy at each joint follows the last two columns of the table above, and it
   stops at the first piece that it's too slow for, and nowhere else. It never clears a loop with
   less than the loop needs.
 - **Who pays.** A challenge takes one token, from the last builder if the marble stops and from the
-  challenger if it finishes. Within a game, the score that the screen is given changes in no other
-  way, and only when the marble's run ends.
+  challenger if it finishes. The score changes when the marble's run ends, and at no other time in a
+  game.
 - **Bluffs.** Each hill, brake and loop that the marble reached goes on its builder's record, and
   only the one that stopped it counts as a bluff.
-- **No peeking.** Wherever it sits, the move that a computer plays doesn't depend on which cards
-  other players hold, on the sizes of their pieces, or on the next deal. What the board is drawn
-  from depends on nobody's cards or sizes but those of the person whose cards are on show, apart
-  from the track once a challenge has turned it over.
+- **No peeking.** A computer's move doesn't depend on other players' cards, the sizes of their
+  pieces, or the next deal. The board and its forecast use only what everyone may know, and the hand
+  and sizes of the person whose cards are on show. A challenge reveals the track, and no other card.
 - **The forecast.** There's one from the first piece until the challenge, and it's never wrong: if
   the track is challenged, "will" finishes, "can't" stops, and a marble that finishes has an energy
-  within the numbers. It's also exact for the sizes that count as possible. Some run ends with each
-  of its two numbers, and it says "may" only if one run finishes and another stops. It's worked out
-  from what the board is drawn from, so it can't peek either.
-- **Covering up.** In a round that begins with two or more people in, nobody's cards are on show
-  until the person whose turn it is asks, and then only theirs. A move, a second request or opening
-  the rules covers them again, and nothing but a request uncovers them. With one person in, theirs
-  are always on show.
+  within the numbers. The sum behind it gives exactly the word and the numbers that "The forecast"
+  describes above. That the line shows this sum, and not something vaguer, is only tested.
+- **Covering up.** In a round that begins with two or more people in, no cards are on show until a
+  person asks on their turn, and then only theirs. Moving, asking again or opening the rules covers
+  them. With one person in, theirs are always on show.
 - **No switching.** The card that you choose leaves your hand and goes on the end of the track, as a
   computer's does. It stays as it is, and a challenge runs the marble over exactly those pieces.
 - **Nobody moves for you.** A computer makes one move on its own turn. Waiting, hurrying and reading
@@ -117,9 +118,6 @@ on.
 - **The game ends.** After a piece is built, the turn goes to the next player who has tokens. Until
   just one player has any, there's always a legal move, and nobody makes an illegal one. Each move
   brings the end closer, and there are at most eleven rounds. No move crashes or runs forever.
-
-The proofs stop at `App`, in src/app.stet. They cover the moves that it's asked to make and the
-`Display` that it gives out, with its forecast, but not the code that reads the keys or draws.
 
 ## What's only tested
 - The screen and the keys. Whole games are played beside a referee, src/referee.tests, which is a
