@@ -57,3 +57,47 @@ These follow the written rules, but could hurt a player. Each was seen in the bu
   "may", from 0 up, and all 117 claims were still proved. The tests caught it.
 - README.md said that cards stay covered until the person whose turn it is asks. The game can't tell
   who presses s, as in 1 above.
+
+## 2027-01-07, second review, at b53f92d
+
+I found no new bug. The one above is still there.
+
+### More on Max's sure loss
+It came up 17 times in 60,000 simulated games, never for Ada or Zed, and I replayed all 17 in the
+built program. In 14 of them he also held a card that wasn't a sure loss, so his choice of card can
+be wrong as well as his choice to build.
+
+**Input.** `--seed 8797`, and these keys, written as above:
+
+    2____E_1____E_2___E__3__E4___1___E__c_E1___c_E_______E_______E___
+
+In round 10 the track is Ada's hill, Max's brake 1 and Ada's brake. Max has one token, and holds
+hill 6, hill 8 and loop 5.
+
+**The right answer** is to challenge, or at least to bluff with the loop. Anyone can tell that a
+hill, two brakes and another hill always stop the marble, so Ada is sure to challenge a hill.
+
+**What it did.** Max builds hill 8, and "Ada wins the game!" A challenge would have won him the round.
+
+### For the owner to decide
+1. **With Caps Lock on, the letter keys do nothing,** and nothing says why. With `--seed 7 --seats
+   Ann,Bob,Max,Zed`, S doesn't show Ann's cards, so she can't move, and Q doesn't quit.
+
+### Tried, with no fault
+- **The run, frame by frame.** 60 whole games of four people in the built program, unhurried, on
+  three sizes of terminal: 634 runs of 1 to 16 pieces, and 45,772 frames. A separate model checked
+  the energies and their columns, the labels, the marble's place, the red stopper, the tokens and the
+  bluff counts. No score or color gave a result away early. I looked at the most crowded pictures.
+- **The computers' other choices.** In 3.3 million simulated moves, none made a challenge that was
+  sure to lose while it had a card, or missed one that was sure to win. Zed challenges most, and Max
+  builds the biggest obstacles.
+- **The ticket.** Case 7 gives its four lines in the built program. 15,000 simulated games are the
+  same, move for move, before and after the forecast was added.
+- **The deal.** Over 30,000 seeds, each card reaches the first two seats as often as it should. A
+  hand is no more like the last round's, or the last seed's, than chance would make it.
+- **Timers.** A held key and constant resizing don't delay a computer. The rules, a small terminal
+  and Ctrl-Z each pause a run, and it goes on from there. Pressing n twice while a computer thinks,
+  during a run or at a verdict gives one new game, with the next seed. An idle game uses no processor.
+- **Terminals.** Other terminals' function and keypad keys, mouse reports, replies with digits in
+  them and bad UTF-8 make no move. NO_COLOR and TERM=dumb drop the colors. A pipe on either side is
+  refused. After q, Ctrl-C, SIGINT, SIGTERM or SIGQUIT, the terminal is put back.
