@@ -1,10 +1,7 @@
 # Notes
 
 ## Open questions
-- **Is a public forecast right for a covered board?** The ticket has the forecast go by the person
-  who moves next, even while they wait. On a covered board that would break rule 3: after Ann's
-  hidden hill 6, "with 3" tells everyone its size. So until that person presses s, the line goes by
-  the shapes and the whole deck. The other way to keep rule 3 is to show no line until then.
+None.
 
 ## Rules that must always hold
 1. **The marble obeys the numbers.** It clears a loop only if it arrives with at least the loop's
