@@ -374,6 +374,20 @@ test "only s uncovers a hand, and a key that's pressed twice doesn't move for th
   expect hand_on(screen) == "drop 1 drop 3 hill 4 brake 3" and track_on(screen) == "hill ?"
 }
 
+// Returns the key that the row of keys offers for hiding cards.
+fn hiding_key(screen: Str) -> Text {
+  (before, some(_)) = screen.cut_text("] hide cards") else panic("no cards are on show")
+  before.last_bytes(1)
+}
+
+test "hiding your cards just after your move doesn't show the next person's" {
+  var terminal = four_people()
+  key = hiding_key(terminal.press("s"))
+  covered = terminal.press("1")
+  expect is_covered_for(covered, "Bob")
+  expect hand_on(terminal.press(key)) == "" and terminal.screen() == covered
+}
+
 test "four people play a round, and all watch the run with no hand showing" {
   var terminal = four_people()
   var screen = terminal.press("s1s4s1s4s")
