@@ -501,6 +501,38 @@ test "the referee agrees whoever sits where, whatever is pressed or interrupted"
   for key in ["s", "1", "c", " ", "\r", "n", "s"] { table.press(key) }
 }
 
+// Plays a game with random seats, and calls `check` before each key and at the end.
+fn at_every_moment(seed: Int, check: fn(Terminal, Referee)) {
+  var rng = random.new(seed)
+  var table = sit_down(seed, random_seats(edit rng))
+  loop {
+    check(table.terminal, table.referee)
+    if table.referee.is_over() { return }
+    table.press(table.referee.advice())
+  }
+}
+
+// Returns a copy of the terminal on which these keys have been pressed.
+fn Terminal.after(self, keys: Str) -> Terminal {
+  var other = copy self
+  other.session.send_keys(keys)
+  _ = other.frame()
+  other
+}
+
+test "the key for hiding cards leaves none on show in a covered round, whenever it's pressed" (
+  seed: Int,
+) {
+  set_time_limit(120s)
+  var people = four_people()
+  key = hiding_key(people.press("s"))
+  at_every_moment(seed, (terminal, referee) => {
+    var pressed = terminal.after(key), hidden = copy referee
+    hidden.look_away()
+    expect wording(pressed.screen()) == hidden.screen()
+  })
+}
+
 test "the longest names fit beside sixteen pieces, and a person with no cards presses s too" {
   var table = sit_down(7, players.parse("Al,Alf,Margaret,Jennifer"))
   for _ in 0..16 {
