@@ -21,6 +21,7 @@ None.
    cards are showing.
 7. **The forecast is never wrong.** If the track is challenged, "will" finishes, "can't" stops, and
    a marble that finishes has an energy within the numbers shown.
+8. **A key for hiding cards never shows any.** s only shows cards, and h only hides them.
 
 ## Other rules
 - A loop's requirement is its size, and is hidden like any other.
@@ -35,7 +36,7 @@ None.
   never below three letters. The commentary gives it in full.
 - Whether a round is covered depends on who was in when it began, up to the end of its verdict.
 - In a covered round, s works only on a person's turn, and 1 to 4 and c only after it, even for a
-  person with no cards. The board is covered again when they move, press s again, open the rules or
+  person with no cards. The board is covered again when they move, press h, open the rules or
   make the terminal too small. Only the move ends their turn.
 - Ctrl-Z leaves the board as it was, so a hand that was showing is showing again after `fg`.
 - The run and the verdict of a covered round show no hand, and every size starts as "?".

@@ -30,7 +30,8 @@ It needs a UTF-8 terminal of at least 80 by 24.
 |-|-|
 | 1 to 4 | Builds that card |
 | c | Challenges the last builder |
-| s | Shows or hides your cards, on your turn in a covered round |
+| s | Shows your cards, on your turn in a covered round |
+| h | Hides them again |
 | Space | Hurries a computer or the marble |
 | Enter | Starts the next round |
 | n | Starts a new game with the same seats, once every person is out or the game is over |
@@ -79,8 +80,11 @@ reason and exit status 2.
 In a round that begins with two or more people still in, the board is covered: it shows no hand, and
 every size is "?" until a challenge. On your turn, everyone else looks away, and you press s to see
 your cards and the sizes of your own pieces. Only then can you build or challenge. The board is
-covered again as soon as you move, press s again, open the rules or make the terminal too small.
-Everyone watches the run and the verdict.
+covered again as soon as you move, press h, open the rules or make the terminal too small. Everyone
+watches the run and the verdict.
+
+The game can't tell who pressed a key, so anyone who presses s on a person's turn sees that hand.
+It's always safe to press h, which never shows anything.
 
 In a round that begins with one person still in, nothing is covered. With none, the computers play
 on.
@@ -106,8 +110,8 @@ person's turn counts as that person.
   within the numbers. The sum behind it gives exactly the word and the numbers that "The forecast"
   describes above. That the line shows this sum, and not something vaguer, is only tested.
 - **Covering up.** In a round that begins with two or more people in, no cards are on show until a
-  person asks on their turn, and then only theirs. Moving, asking again or opening the rules covers
-  them. With one person in, theirs are always on show.
+  person asks on their turn, and then only theirs. Moving, hiding them or opening the rules covers
+  them, and hiding never shows any. With one person in, theirs are always on show.
 - **No switching.** The card that you choose leaves your hand and goes on the end of the track, as a
   computer's does. It stays as it is, and a challenge runs the marble over exactly those pieces.
 - **Nobody moves for you.** A computer makes one move on its own turn. Waiting, hurrying and reading
@@ -127,7 +131,8 @@ person's turn counts as that person.
 - The forecast's wording and its row, and that there's no line on an empty track or after a
   challenge.
 - That a seed and the same moves give the same game as they did before, for two recorded games.
-- That s is the only key that asks to see a hand, and that a terminal that's too small covers it.
+- That s is the only key that asks to see a hand, and that h or a terminal that's too small covers
+  it.
 - Which names `--seats` accepts, who is a computer, and that long names fit the screen.
 - That the timers move the game on and pause when they should, and that no frame of a run spoils its
   result.

@@ -30,7 +30,7 @@ pub type App {
   // The board is never left uncovered for a computer's turn or a challenge.
   claim if @is_uncovered { @reveal is none and @players[@game.turn].is_person() }
   // Only a request uncovers it, and that doesn't carry over to the next turn.
-  claim every method except [toggle_cover] {
+  claim every method except [uncover] {
     if @is_uncovered { old @is_uncovered and @game == old @game }
   }
   // The score on the screen changes only when the marble comes to rest.
@@ -219,21 +219,23 @@ pub fn App.start_next_round(edit self) {
   if @stage() is :verdict and @reveal.take() is some(shown) { @game = shown.next }
 }
 
-pub fn App.can_toggle_cover(self) -> Bool {
-  @is_covered_round() and @stage() is :handover | :person_turn
-}
-
-pub fn App.toggle_cover(edit self) {
+pub fn App.uncover(edit self) {
   claim never panics
-  claim if (old self).stage() is :handover { @stage() is :person_turn }
-  claim if not (old self).can_toggle_cover() { self == old self }
-  claim if old @is_uncovered and @is_covered_round() { @stage() is :handover }
+  claim if (old self).stage() is :handover { @stage() is :person_turn } else { self == old self }
 
-  if @can_toggle_cover() { @is_uncovered = not @is_uncovered }
+  if @stage() is :handover { @is_uncovered = true }
 }
+
+pub fn App.can_cover(self) -> Bool { @is_covered_round() and @stage() is :person_turn }
 
 pub fn App.cover(edit self) {
+  claim never panics
   claim not @is_uncovered
+  claim if (old self).can_cover() {
+    @stage() is :handover
+  } else {
+    @display() == (old self).display()
+  }
 
   @is_uncovered = false
 }
@@ -273,7 +275,7 @@ fn App.play(edit self, move: Move) {
 }
 
 // With the claims on `steps_left`, this says that each stage has a way on, until there's a winner.
-// A handover's is `toggle_cover`.
+// A handover's is `uncover`.
 pub proof fn the_game_goes_on(state: App) {
   claim if state.stage() is :person_turn {
     state.is_allowed(:build(0)) or state.is_allowed(:challenge)
@@ -301,7 +303,8 @@ pub proof fn friends_never_peek(state: App, one: Seat, other: Seat, move: Move) 
   }
 
   // Whoever has the turn can get at their cards, and nobody else can.
-  claim state.can_toggle_cover() == (shown.showdown is none and is_playing(state, shown.turn))
+  claim (shown.stage is :handover or state.can_cover())
+    == (shown.showdown is none and is_playing(state, shown.turn))
 }
 
 // If the track is challenged, the marble does what the line said, whoever's cards were on show.
@@ -317,12 +320,12 @@ pub proof fn the_forecast_is_never_wrong(state: App, showdown: Showdown, next: G
   forecast.covers_every_run(state.display().seen, state.game.pieces(), showdown.joints)
 }
 
-// With one person in, the screen is theirs and s does nothing. With none, it's nobody's.
+// With one person in, the screen is theirs and s and h do nothing. With none, it's nobody's.
 pub proof fn one_person_needs_no_cover(state: App, seat: Seat) {
   require every other in 0..seat_count { other == seat or not is_playing(state, other) }
 
   claim state.display().viewer == if is_playing(state, seat) { some(seat) } else { none }
-  claim state.stage() is not :handover and not state.can_toggle_cover()
+  claim state.stage() is not :handover and not state.can_cover()
 }
 
 // A person sits here, and was in when the round on the screen began.
@@ -358,7 +361,7 @@ pub proof fn screen_never_peeks(one: App, other: App, move: Move) {
 
   claim one.display() == other.display()
   claim one.is_allowed(move) == other.is_allowed(move)
-  claim one.can_toggle_cover() == other.can_toggle_cover()
+  claim one.can_cover() == other.can_cover()
   claim one.are_people_out() == other.are_people_out()
 
   // The viewer's sight is the only part of a Display that has a card or a size before a challenge.

@@ -32,7 +32,7 @@ pub fn draw(edit frame: Frame) {
   sharing = """
     Up to four people can share the keyboard: start with --seats Ann,Bob,Max,Zed.
     While two or more are in, the board is covered. On your turn, the others look
-    away and you press s to see your cards. Your move, or s, covers them again.
+    away and you press s to see your cards. Your move, or h, covers them again.
     """
 
   frame.put(1, 0, "IT'LL NEVER CLEAR THE LOOP", Style { bold: true })

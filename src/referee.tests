@@ -80,9 +80,9 @@ pub fn Referee.press(edit self, key: Str) {
   } else if key == "c" {
     if @is_your_turn() and not @track.is_empty() { @play(:challenge) }
   } else if key == "s" {
-    if @takes_s() {
-      @looking = if @looking is none { some(@turn) } else { none }
-    }
+    if @takes_s() { @looking = @turn }
+  } else if key == "h" {
+    @looking = none
   } else if key == " " {
     if @phase is :rolling {
       @settle()
@@ -390,7 +390,7 @@ fn Referee.keys(self) -> Text {
   if @is_your_turn() {
     keys.add(["", "[1] build ", "[1-2] build ", "[1-3] build ", "[1-4] build "][@hands[@turn].size])
     if not @track.is_empty() { keys.add("[c] challenge ") }
-    if @takes_s() { keys.add("[s] hide cards ") }
+    if @takes_s() { keys.add("[h] hide cards ") }
   } else if @waits_for_s() {
     keys.add("[s] show cards ")
   } else if @phase is not :settled {

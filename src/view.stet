@@ -58,7 +58,10 @@ fn handle_keys(edit state: App) {
   }
 
   if ui.is_pressed(:char('c')) { state.play_human(:challenge) }
-  if ui.is_pressed(:char('s')) { state.toggle_cover() }
+
+  // These are different keys, since the game can't tell who pressed one.
+  if ui.is_pressed(:char('s')) { state.uncover() }
+  if ui.is_pressed(:char('h')) { state.cover() }
 
   // These are different keys, so that an impatient player can't skip a verdict.
   if ui.is_pressed(:char(' ')) { state.hurry() }
@@ -89,10 +92,8 @@ fn key_hints(state: App) -> List<Text> {
   }
 
   if state.is_allowed(:challenge) { hints.push("[c] challenge") }
-  if state.can_toggle_cover() {
-    hints.push(if state.stage() is :handover { "[s] show cards" } else { "[s] hide cards" })
-  }
-
+  if state.stage() is :handover { hints.push("[s] show cards") }
+  if state.can_cover() { hints.push("[h] hide cards") }
   if state.stage() is :computer_turn | :rolling { hints.push("[space] hurry") }
   if state.stage() is :verdict { hints.push("[enter] next round") }
   if can_start_again(state) { hints.push("[n] new game") }

@@ -264,7 +264,7 @@ test "the rules page gives the rules that are played" {
   expect page.contains("""
     Up to four people can share the keyboard: start with --seats Ann,Bob,Max,Zed.
     While two or more are in, the board is covered. On your turn, the others look
-    away and you press s to see your cards. Your move, or s, covers them again.
+    away and you press s to see your cards. Your move, or h, covers them again.
     """)
 }
 
@@ -363,7 +363,7 @@ test "only s uncovers a hand, and a key that's pressed twice doesn't move for th
   var terminal = four_people()
   covered = terminal.screen()
   expect is_covered_for(covered, "Ann")
-  for key in ["1", "c", " ", "\r", "n", "S", "\t"] { expect terminal.press(key) == covered }
+  for key in ["1", "c", " ", "\r", "n", "h", "S", "\t"] { expect terminal.press(key) == covered }
   expect terminal.wait(1h) == covered
   expect hand_on(terminal.press("s")) == "hill 6 brake 2 brake 3 loop 4"
 
@@ -372,6 +372,18 @@ test "only s uncovers a hand, and a key that's pressed twice doesn't move for th
   expect wording(screen)[1].starts_with("Ann ◆◆◆ 3 cards Bob ◆◆◆ 4 cards")
   screen = terminal.press("s")
   expect hand_on(screen) == "drop 1 drop 3 hill 4 brake 3" and track_on(screen) == "hill ?"
+}
+
+test "s only shows cards, and h only hides them" {
+  var terminal = four_people()
+  covered = terminal.screen()
+  expect terminal.press("h") == covered
+  uncovered = terminal.press("s")
+  expect hand_on(uncovered) == "hill 6 brake 2 brake 3 loop 4"
+  expect uncovered.contains("[h] hide cards") and terminal.press("s") == uncovered
+  expect terminal.press("h") == covered and is_covered_for(covered, "Ann")
+  expect is_covered_for(terminal.press("s1h"), "Bob")
+  expect hand_on(terminal.press("s")) == "drop 1 drop 3 hill 4 brake 3"
 }
 
 // Returns the key that the row of keys offers for hiding cards.
@@ -412,11 +424,11 @@ test "four people play a round, and all watch the run with no hand showing" {
   expect hand_on(terminal.press("s")) == "drop 1 brake 3 loop 8 loop 9"
 }
 
-type Interruption = second_s | rules | small_terminal
+type Interruption = hiding | rules | small_terminal
 
 fn Terminal.interrupt(edit self, how: Interruption) -> Text {
   match how {
-    :second_s => @press("s")
+    :hiding => @press("h")
     :rules => @press("?\r")
     :small_terminal => {
       @session.resize((60, 20))
@@ -427,7 +439,7 @@ fn Terminal.interrupt(edit self, how: Interruption) -> Text {
   }
 }
 
-test "s, the rules and a small terminal cover the board without moving" {
+test "h, the rules and a small terminal cover the board without moving" {
   var terminal = four_people()
   covered = terminal.screen()
   uncovered = terminal.press("s")
@@ -483,7 +495,7 @@ test "the referee agrees whoever sits where, whatever is pressed or interrupted"
   set_time_limit(120s)
   var rng = random.new(seed)
   var table = sit_down(seed, random_seats(edit rng))
-  keys = random_keys + ["s", "s", "s"]
+  keys = random_keys + ["s", "s", "s", "h", "h"]
   while not table.referee.is_over() {
     if rng.below(20) > 0 {
       // Most keys do nothing at any one time, so half of them are chosen to move the game on.
