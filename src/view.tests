@@ -296,6 +296,12 @@ test "q quits on a screen of any size" (columns: u8, rows: u8, opens_rules: Bool
   expect terminal.session.has_quit()
 }
 
+test "one slip onto q doesn't throw a game away" {
+  var terminal = start(7)
+  _ = terminal.press("1q")
+  expect not terminal.session.has_quit()
+}
+
 // Returns the cards that are on show, such as "hill 6 brake 2".
 fn hand_on(screen: Str) -> Text { wording(screen.lines()[20]).join("") }
 
