@@ -74,6 +74,11 @@ fn Referee.is_your_turn(self) -> Bool { @phase is :building and @is_showing(@tur
 
 pub fn Referee.can_start_again(self) -> Bool { @is_over() or @people_left().is_empty() }
 
+// A piece has been built, and a person could still win.
+pub fn Referee.has_game_to_lose(self) -> Bool {
+  (@round > 1 or not @track.is_empty()) and not @can_start_again()
+}
+
 pub fn Referee.press(edit self, key: Str) {
   if key.to_int() is some(number) {
     if @is_your_turn() and 1 <= number <= @hands[@turn].size { @play(:build(number - 1)) }

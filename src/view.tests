@@ -551,6 +551,25 @@ test "the key for hiding cards leaves none on show in a covered round, whenever 
   })
 }
 
+test "no one key throws away a game that a person could still win" (seed: Int) {
+  set_time_limit(120s)
+  var rng = random.new(seed)
+  at_every_moment(seed, (terminal, referee) => {
+    if not referee.has_game_to_lose() or rng.below(10) > 0 { return }
+    before = terminal.after(["", "?"][rng.below(2)])
+    for event in before.session.active_events() {
+      var slipped = copy before
+      slipped.session.send_event(event)
+      _ = slipped.frame()
+      expect not slipped.session.has_quit()
+      expect progress(slipped.state) >= progress(before.state)
+    }
+  })
+}
+
+// How far the game has got: the round, and then the pieces on its track.
+fn progress(state: App) -> (Int, Int) { (state.display().round, state.display().seen.track.size) }
+
 test "the longest names fit beside sixteen pieces, and a person with no cards presses s too" {
   var table = sit_down(7, players.parse("Al,Alf,Margaret,Jennifer"))
   for _ in 0..16 {
