@@ -22,6 +22,9 @@ None.
 7. **The forecast is never wrong.** If the track is challenged, "will" finishes, "can't" stops, and
    a marble that finishes has an energy within the numbers shown.
 8. **A key for hiding cards never shows any.** s only shows cards, and h only hides them.
+9. **One slip never throws a game away.** From a game's first piece, while a person could still win,
+   n is refused and q asks first, unless the terminal is too small. Asking changes nothing in the
+   game, and shows nothing that was hidden.
 
 ## Other rules
 - A loop's requirement is its size, and is hidden like any other.
@@ -57,7 +60,9 @@ None.
 - The forecast goes by the person whose cards are on show. Their pieces have their real sizes. Each
   other piece, on its own, may be any size of which they don't have every copy, in their hand or on
   the track. With nobody's cards on show, it goes by the shapes and the whole deck.
-- The game is paused while the rules are open or the terminal is too small.
+- The game is paused while the rules are open, q is asking or the terminal is too small. A computer
+  that was thinking then gets its full time again.
+- While q is asking, a hand that was showing stays on show, and Ctrl-Z still suspends. If the
+  terminal becomes too small, y and n do nothing, and the question is back once there's room.
 - On a track of nine pieces or more, a label is an initial and a size, such as `L7` for a loop.
-- A new game keeps the seats, takes the next seed, and forgets past bluffs. Nothing is saved, and q
-  doesn't ask first.
+- A new game keeps the seats, takes the next seed, and forgets past bluffs. Nothing is saved.

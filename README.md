@@ -36,7 +36,11 @@ It needs a UTF-8 terminal of at least 80 by 24.
 | Enter | Starts the next round |
 | n | Starts a new game with the same seats, once every person is out or the game is over |
 | ? | Shows the rules |
-| q | Quits |
+| q | Quits, but asks first if that would throw a game away |
+
+Nothing is saved. So from a game's first piece, until every person is out or the game is over, q
+pauses the game and asks "Quit this game?". Then y quits, n or Esc plays on, and the game's other
+keys do nothing. Ctrl-C always quits at once, and so does q in a terminal that's too small.
 
 Each round deals four cards to each player. The marble starts with 6 energy, and stops for good at
 the first piece that needs more than it has.
@@ -117,6 +121,8 @@ person's turn counts as that person.
 - **Nobody moves for you.** A computer makes one move on its own turn. Waiting, hurrying and reading
   the rules never build or challenge in a person's name. In a covered round, a person can move only
   while their own cards are on show, and can always ask for them on their turn.
+- **Asking to quit.** Putting the question, and taking it away, change nothing in the game or in what
+  the board is drawn from. That the game is paused in between is only tested.
 - **The deal.** Each player who is still in gets a full hand. The hands and the track together never
   have more of a card than the deck does.
 - **The game ends.** After a piece is built, the turn goes to the next player who has tokens. Until
@@ -136,7 +142,8 @@ person's turn counts as that person.
 - Which names `--seats` accepts, who is a computer, and that long names fit the screen.
 - That the timers move the game on and pause when they should, and that no frame of a run spoils its
   result.
-- That n can't throw away a game that a person could still win, and that it starts a fresh one.
+- That no one key but Ctrl-C throws away a game that a person could still win, unless the terminal
+  is too small. When q asks, what each key does then, and that n starts a fresh game.
 - The picture of the track, some of the colors, and the numbers on the page of rules.
 - That the deck has the sizes in the table, that a hand is four cards, that the marble starts with 6,
   and that each deal is fresh and fair.

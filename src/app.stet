@@ -22,6 +22,7 @@ pub type App {
   // In a covered round, the person whose turn it is has asked to see their cards.
   is_uncovered: Bool = false,
   pub readonly is_reading_rules: Bool = true,
+  pub readonly is_asking_to_quit: Bool = false,
 }
   // The last round stays on the screen, so a finished game is only ever a Reveal's `next`.
   claim not @game.is_over()
@@ -248,6 +249,21 @@ pub fn App.open_rules(edit self) {
 }
 
 pub fn App.close_rules(edit self) { @is_reading_rules = false }
+
+pub fn App.ask_to_quit(edit self) {
+  // The question changes nothing in the game, and shows nothing that was hidden.
+  claim self == App { ..old self, is_asking_to_quit: true }
+  claim @display() == (old self).display()
+
+  @is_asking_to_quit = true
+}
+
+pub fn App.play_on(edit self) {
+  claim self == App { ..old self, is_asking_to_quit: false }
+  claim @display() == (old self).display()
+
+  @is_asking_to_quit = false
+}
 
 pub fn App.start_new_game(edit self) {
   self = App { ..App.new(@seed +% 1, @players), is_reading_rules: false }

@@ -11,18 +11,19 @@ with Env = FakeEnv.new(),
   Stdout, Console = FakeStdout.new(),
   Terminal = FakeTerminal.new()
 
-test "q quits, and the terminal is put back" {
+test "q and y quit, and the terminal is put back" {
   // If the q were lost, the program would rightly keep running.
   run_as_written()
   Stdin.after(1s, "\r1")
   Stdin.after(2s, "q")
+  Stdin.after(3s, "y")
   expect main() == 0 and Terminal.mode is :normal
-  expect Stdout.out.contains("thinking")
+  expect Stdout.out.contains("thinking") and last_screen().contains("Quit this game?")
 }
 
-test "Ctrl-C isn't a success" {
+test "Ctrl-C never asks, and isn't a success" {
   run_as_written()
-  Stdin.after(1s, "\x03")
+  Stdin.after(1s, each("\x03", "\r1\x03", "\r1q\x03"))
   expect main() == 130
 }
 
@@ -47,7 +48,7 @@ test "--seed chooses the deal, and otherwise chance does" {
   run_as_written()
   if each(true, false) { Env.arguments = ["--seed", "1"] } else { Random.below.answer_next(1) }
   Stdin.after(1s, "\r1   c ")
-  Stdin.after(2s, "q")
+  Stdin.after(2s, "qy")
   expect main() == 0 and last_screen().contains("drop 4   hill 6   brake 3  drop 4")
 }
 
@@ -63,7 +64,7 @@ test "--seats chooses the players" {
   run_as_written()
   Env.arguments = ["--seed", "7", "--seats", "Ann,ada,Bob,Zed"]
   Stdin.after(1s, "\rs1")
-  Stdin.after(1m, "q")
+  Stdin.after(1m, "qy")
   expect main() == 0 and last_screen().contains("Ada adds a brake")
   expect last_screen().contains("Bob's turn. Everyone else look away, then Bob presses s.")
 }

@@ -1,6 +1,6 @@
 // What the screen shows, and what each key and timer does.
 import extra/term_ui as ui
-import extra/tui { Key }
+import extra/tui { Frame, Key }
 import ./app { App }
 import ./board
 import ./game { hand_size }
@@ -15,7 +15,7 @@ const thinking_time = 1300ms
 
 // This runs again after every key or timer, so change the state only inside a handler.
 pub fn show(edit state: App) {
-  // The game is paused whenever it's out of sight, since its keys and timers aren't listened for.
+  // The game is paused whenever its keys and timers aren't listened for.
   ui.with_size((columns, rows) => {
     if columns < board.columns or rows < screen_rows {
       // A resize has no handler, but covering the board on every pass is the same as doing it once.
@@ -25,31 +25,52 @@ pub fn show(edit state: App) {
 
     padding = ((columns - board.columns) / 2, (rows - screen_rows) / 2)
     ui.column(padding: padding, () => {
-      if state.is_reading_rules { show_rules(edit state) } else { show_game(edit state) }
+      ui.canvas(height: :fixed(board.rows), (edit frame) => draw_page(edit frame, state))
+      if state.is_asking_to_quit {
+        offer_to_quit(edit state)
+      } else if state.is_reading_rules {
+        offer_to_play(edit state)
+      } else {
+        play(edit state)
+      }
     })
   })
-
-  if ui.is_pressed(:char('q')) { ui.quit() }
 }
 
 fn ask_for_room() {
   ui.text("Please make the terminal at least {board.columns} by {screen_rows}, or press q to quit.")
+  if ui.is_pressed(:char('q')) { ui.quit() }
 }
 
-fn show_rules(edit state: App) {
-  ui.canvas(height: :fixed(board.rows), help.draw)
+fn draw_page(edit frame: Frame, state: App) {
+  if state.is_reading_rules {
+    help.draw(edit frame)
+  } else {
+    board.draw(edit frame, state.display())
+  }
+}
+
+fn offer_to_quit(edit state: App) {
+  ui.label(" Quit this game?   [y] quit   [n] play on")
+
+  if ui.is_pressed(:char('y')) { ui.quit() }
+  if ui.is_pressed(:char('n')) or ui.is_pressed(:escape) { state.play_on() }
+}
+
+fn offer_to_play(edit state: App) {
   ui.label(" [enter] play   [q] quit")
 
   closing_keys: List<Key> = [:enter, :escape, :char(' '), :char('?')]
   if closing_keys.any(key => ui.is_pressed(key)) { state.close_rules() }
+  handle_quitting(edit state)
 }
 
-fn show_game(edit state: App) {
-  ui.canvas(height: :fixed(board.rows), (edit frame) => board.draw(edit frame, state.display()))
+fn play(edit state: App) {
   ui.label(" {key_hints(state).join("   ")}")
 
   handle_keys(edit state)
   handle_timers(edit state)
+  handle_quitting(edit state)
 }
 
 fn handle_keys(edit state: App) {
@@ -81,8 +102,19 @@ fn handle_timers(edit state: App) {
   if state.stage() is :rolling and ui.every("playback", playback.tick) { state.tick() }
 }
 
+fn handle_quitting(edit state: App) {
+  if not ui.is_pressed(:char('q')) { return }
+  if has_begun(state) and not can_start_again(state) { state.ask_to_quit() } else { ui.quit() }
+}
+
 // A slip of the finger mustn't throw away a game that a person could still win.
 fn can_start_again(state: App) -> Bool { state.stage() is :game_over or state.are_people_out() }
+
+// The game's first piece has been built.
+fn has_begun(state: App) -> Bool {
+  shown = state.display()
+  shown.round > 1 or not shown.seen.track.is_empty()
+}
 
 fn key_hints(state: App) -> List<Text> {
   var hints = List<Text>()

@@ -288,7 +288,11 @@ test "a terminal that's too small pauses the game" {
   expect terminal.screen() == before
 }
 
-test "q quits on a screen of any size" (columns: u8, rows: u8, opens_rules: Bool) {
+test "before the first piece, q quits at once on a screen of any size" (
+  columns: u8,
+  rows: u8,
+  opens_rules: Bool,
+) {
   var terminal = start(quiet_round)
   if opens_rules { _ = terminal.press("?") }
   terminal.session.resize((Int(columns), Int(rows)))
@@ -300,6 +304,89 @@ test "one slip onto q doesn't throw a game away" {
   var terminal = start(7)
   _ = terminal.press("1q")
   expect not terminal.session.has_quit()
+}
+
+// Returns this screen with the question in place of its row of keys.
+fn with_question(screen: Str) -> Text {
+  screen.replace(screen.lines()[23], " Quit this game?   [y] quit   [n] play on")
+}
+
+test "the game is paused while q asks, and n or Esc plays on" {
+  var terminal = start(7)
+  before = terminal.press("1")
+  asking = terminal.press("q")
+  expect before.contains("Ada is thinking") and asking == with_question(before)
+  for key in [" ", "2", "c", "?", "q", "\r"] { expect terminal.press(key) == asking }
+  expect terminal.wait(5s) == asking and not terminal.session.has_quit()
+  expect terminal.press(each("n", "\x1b")) == before
+
+  for news in ["Ada adds a brake", "Max adds a drop", "Zed adds a loop"] {
+    expect terminal.wait(thinking_time).contains(news)
+  }
+
+  expect wording(terminal.press("c ")).has("energy 6 3 0 4 3")
+}
+
+test "the marble waits while q asks, and then goes on from where it was" {
+  var terminal = start(7)
+  _ = terminal.press("1   c")
+  for _ in 0..80 { _ = terminal.wait(playback.tick) }
+  var unasked = copy terminal
+  asking = terminal.press("q")
+  expect terminal.wait(1h) == asking and terminal.press("n") == unasked.screen()
+  while unasked.state.stage() is :rolling {
+    expect terminal.wait(playback.tick) == unasked.wait(playback.tick)
+  }
+}
+
+test "q asks under the page of rules, which stays open, and only then does y quit" {
+  var terminal = start(7)
+  expect terminal.press("1") == terminal.press("y")
+  rules = terminal.press("?")
+  expect terminal.press("q") == with_question(rules) and terminal.press("\x1b") == rules
+  expect not terminal.session.has_quit()
+  _ = terminal.press("qy")
+  expect terminal.session.has_quit()
+}
+
+test "q asks on the empty track of round 2" {
+  var terminal = start(7)
+  before = terminal.press("1   c \r")
+  expect before.contains("Round 2") and track_on(before) == ""
+  expect terminal.press("q") == with_question(before) and not terminal.session.has_quit()
+}
+
+// Returns the game that these keys lead to, with _ for Space and E for Enter.
+fn replay(seed: Int, keys: Str) -> Terminal {
+  var terminal = start(seed)
+  _ = terminal.press(keys.replace("_", " ").replace("E", "\r"))
+  terminal
+}
+
+// In round 10 you're out, and it's Max's turn, with hill 6, hill 8 and loop 5.
+fn max_and_ada() -> Terminal {
+  replay(8797, "2____E_1____E_2___E__3__E4___1___E__c_E1___c_E_______E_______E___")
+}
+
+test "q quits at once when you're out, and when the game has a winner" {
+  var terminal = max_and_ada()
+  expect terminal.screen().contains("You're out, and watching.")
+  if each(true, false) {
+    while not terminal.screen().contains("wins the game!") { _ = terminal.press(" \r") }
+  }
+
+  _ = terminal.press("q")
+  expect terminal.session.has_quit()
+}
+
+test "q quits at once in a terminal that's too small, even if it was asking" {
+  var terminal = start(7)
+  _ = terminal.press(each("1", "1?", "1q"))
+  terminal.session.resize(each((79, 24), (80, 23), (0, 0)))
+  _ = terminal.press("y")
+  expect not terminal.session.has_quit()
+  _ = terminal.press("q")
+  expect terminal.session.has_quit()
 }
 
 // Returns the cards that are on show, such as "hill 6 brake 2".
@@ -453,6 +540,15 @@ test "h, the rules and a small terminal cover the board without moving" {
   expect terminal.press("1") == covered and terminal.press("s") == uncovered
 }
 
+test "a small terminal covers the board while q asks, and the question is still there after it" {
+  var terminal = four_people()
+  covered = terminal.press("s1")
+  uncovered = terminal.press("s")
+  expect terminal.press("q") == with_question(uncovered)
+  expect terminal.interrupt(:small_terminal) == with_question(covered)
+  expect terminal.press("n") == covered
+}
+
 test "the board stays covered while a computer thinks" {
   var terminal = start(7, players.parse("Ann,ada,Bob,Zed"))
   var screen = terminal.press("s1")
@@ -564,6 +660,25 @@ test "no one key throws away a game that a person could still win" (seed: Int) {
       expect not slipped.session.has_quit()
       expect progress(slipped.state) >= progress(before.state)
     }
+  })
+}
+
+test "q asks just when there's a game to lose, and asking changes nothing" (seed: Int) {
+  set_time_limit(120s)
+  var rng = random.new(seed)
+  at_every_moment(seed, (terminal, referee) => {
+    if referee.has_game_to_lose() and rng.below(10) > 0 { return }
+    var before = terminal.after(["", "?"][rng.below(2)])
+    var asked = before.after("q")
+    expect asked.session.has_quit() != referee.has_game_to_lose()
+    if asked.session.has_quit() { return }
+
+    question = with_question(before.screen())
+    expect asked.screen() == question and asked.after("y").session.has_quit()
+    for key in "1234csh \r?q".chars { expect asked.press("{key}") == question }
+    expect asked.wait(1h) == question and not asked.session.has_quit()
+    expect asked.press(["n", "\x1b"][rng.below(2)]) == before.screen()
+    expect asked.state.display() == before.state.display()
   })
 }
 
