@@ -368,6 +368,23 @@ fn max_and_ada() -> Terminal {
   replay(8797, "2____E_1____E_2___E__3__E4___1___E__c_E1___c_E_______E_______E___")
 }
 
+test "Max challenges three brakes, which none of his cards could follow" {
+  var terminal = replay(34315, "2____E__1___3__E4___1____E_4_")
+  expect terminal.screen().contains("Round 4") and terminal.screen().contains("Max is thinking")
+  expect terminal.press(" ").contains("Max challenges Ada.")
+  screen = terminal.press(" ")
+  expect wording(screen).has("energy 6 4 1")
+  expect screen.contains("Ada's brake needs 2, and the marble has only 1!")
+  expect screen.contains("Ada built last, and loses a token.")
+}
+
+test "Max keeps his hills after a hill and two brakes" {
+  var terminal = max_and_ada()
+  expect track_on(terminal.screen()) == "hill ? brake ? brake ?"
+  screen = terminal.press(" ")
+  expect screen.contains("Max challenges Ada.") or screen.contains("Max adds a loop")
+}
+
 test "q quits at once when you're out, and when the game has a winner" {
   var terminal = max_and_ada()
   expect terminal.screen().contains("You're out, and watching.")
