@@ -25,6 +25,12 @@ pub fn choose(seen: Sight, seat: Seat, temperament: Temperament) -> Move uses no
   claim if result is :build(card) { card < seen.hand.size }
   claim if result is :challenge { seen.hand.is_empty() or not seen.track.is_empty() }
 
+  // It makes a move that's sure to cost a token only if every move is.
+  claim if is_sure_loss(seen, seat, result) {
+    is_sure_loss(seen, seat, :challenge)
+      and every card in 0..seen.hand.size { is_sure_loss(seen, seat, :build(card)) }
+  }
+
   best = seen.hand.find_min_by(card => {
     risk_of_building(seen, seat, card) - appeal(card, temperament)
   }) else return :challenge
@@ -34,6 +40,16 @@ pub fn choose(seen: Sight, seat: Seat, temperament: Temperament) -> Move uses no
   } else {
     :build(best)
   }
+}
+
+// A piece is a sure loss if everyone can tell that the marble will stop, or if its builder can and
+// the next player has to challenge. A computer looks no further ahead than that.
+fn is_sure_loss(seen: Sight, seat: Seat, move: Move) -> Bool {
+  proved require if move is :build(card) { card < seen.hand.size }
+
+  :build(card) = move else return seen.track.is_empty() or not could_stop(seen)
+  after = after_building(seen, seat, seen.hand[card])
+  not could_finish(if forces_challenge(after) { after } else { from_outside(after) })
 }
 
 fn prefers_challenge(seen: Sight, seat: Seat, card: Piece, temperament: Temperament) -> Bool {

@@ -93,23 +93,66 @@ test "a computer acts on what's certain, on every track of three hidden pieces" 
   for card in deck.cards() { expect_no_gamble(seeing(track, [card]), 0) }
 }
 
-// The real game says whether the next player is left with a choice.
+// The real game says what everyone would see, and whether the next player is left with a choice.
 fn is_sure_to_lose(position: Game, move: Move) -> Bool {
   seat = position.turn
   :build(card) = move else return not endings(position.seen_by(seat)).has(:stop)
   var after = copy position
   after.build(card)
-  not after.can_build(0) and not endings(after.seen_by(seat)).has(:finish)
+  witness = if after.can_build(0) { none } else { some(seat) }
+  not endings(after.seen_by(witness)).has(:finish)
+}
+
+fn expect_no_sure_loss(seen: Sight, seat: Seat, is_hopeless: fn(Move) -> Bool) {
+  var legal: List<Move> = List.filled_by(seen.hand.size, card => :build(card))
+  if not seen.track.is_empty() { legal.push(:challenge) }
+  hopeless = legal.filter(move => is_hopeless(move))
+  if hopeless.is_empty() or hopeless == legal { return }
+  for move in every_choice(seen, seat) { expect not hopeless.has(move) }
+}
+
+fn expect_no_sure_loss_in_game(seed: Int) {
+  for position in positions(seed) {
+    seat = position.turn
+    expect_no_sure_loss(position.seen_by(seat), seat, move => is_sure_to_lose(position, move))
+  }
 }
 
 test "a computer makes a move that's sure to cost a token only if every move is" (seed: Int) {
-  for position in positions(seed) {
-    seen = position.seen_by(position.turn)
-    var legal: List<Move> = List.filled_by(seen.hand.size, card => :build(card))
-    if position.can_challenge() { legal.push(:challenge) }
-    hopeless = legal.filter(move => is_sure_to_lose(position, move))
-    if hopeless.is_empty() or hopeless == legal { continue }
-    expect not every_choice(seen, position.turn).any(move => hopeless.has(move))
+  set_time_limit(120s)
+  expect_no_sure_loss_in_game(seed)
+}
+
+test "a computer avoids a sure loss in a game where one is tempting" {
+  expect_no_sure_loss_in_game(-45881674)
+}
+
+// Returns every hand of three cards that has no drop to get its holder out of trouble.
+fn awkward_hands() -> List<List<Piece>> {
+  cards = deck.cards().filter(card => card.shape is not :drop)
+  var hands = Set<List<Piece>>()
+  for first in 0..cards.size {
+    for second in first + 1..cards.size {
+      for third in cards[second + 1..] { hands.add([cards[first], cards[second], third]) }
+    }
+  }
+
+  hands.keys()
+}
+
+// Real games seldom come so close to the edge.
+test "a computer with awkward cards avoids a sure loss, on every track of three hidden pieces" {
+  set_time_limit(120s)
+  track = [hidden(each(Shape.all)), hidden(each(Shape.all)), hidden(each(Shape.all))]
+  doomed = Shape.all.filter(shape => not endings(seeing(track + [hidden(shape)])).has(:finish))
+  if doomed.is_empty() { return }
+
+  for hand in awkward_hands() {
+    seen = seeing(track, hand)
+    expect_no_sure_loss(seen, 0, move => match move {
+      :build(card) => doomed.has(hand[card].shape)
+      :challenge => not endings(seen).has(:stop)
+    })
   }
 }
 
