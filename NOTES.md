@@ -25,6 +25,8 @@ None.
 9. **One slip never throws a game away.** From a game's first piece, while a person could still win,
    n is refused and q asks first, unless the terminal is too small. Asking changes nothing in the
    game, and shows nothing that was hidden.
+10. **A computer never chooses a sure loss while it has a move that isn't one.** README.md says what
+    counts as one.
 
 ## Other rules
 - A loop's requirement is its size, and is hidden like any other.
@@ -49,9 +51,9 @@ None.
 - A marble with no energy left still rolls on to the next piece, or finishes.
 - A bluff belongs to the piece that stopped the marble. So the last builder may pay while an earlier
   player gets the bluff on their record. Pieces that the marble never reached aren't counted.
-- Whatever its temperament, a computer challenges a track that it can tell will stop, and never
-  chooses a move that's sure to cost it a token while it has another. It knows that the round's last
-  card will be challenged.
+- Whatever its temperament, a computer challenges a track that it can tell will stop.
+- If a computer's first choice is a sure loss, it chooses again in the same way among its other
+  moves. If they're all sure losses, it keeps its first choice.
 - The computers' odds needn't be exact while the result is in doubt.
 - Once every person is out, the computers play on, and no sizes are shown until each challenge.
 - The forecast is in the row above the commentary, from a round's first piece until the challenge,

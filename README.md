@@ -55,6 +55,13 @@ the first piece that needs more than it has.
 Ada is careful, Max likes a big piece, and Zed is quick to challenge. They all remember whose pieces
 have stopped the marble.
 
+A computer never chooses a sure loss while it has a move that isn't one. With no card used twice, a
+sure loss is any of these, and this is as far ahead as a computer looks:
+- A challenge to a track that it can tell will finish.
+- A piece after which the shapes and the deck alone show that the marble must stop, whether a person
+  or a computer is next.
+- The round's last card, which has to be challenged, if it can tell that the marble will stop.
+
 ## The forecast
 From a round's first piece until the challenge, a line under the track adds it up for you.
 
@@ -121,6 +128,8 @@ person's turn counts as that person.
 - **Nobody moves for you.** A computer makes one move on its own turn. Waiting, hurrying and reading
   the rules never build or challenge in a person's name. In a covered round, a person can move only
   while their own cards are on show, and can always ask for them on their turn.
+- **Sure losses.** A computer chooses a move that it has worked out to be a sure loss only if all of
+  its moves are. Working out which moves those are is only tested.
 - **Asking to quit.** Putting the question, and taking it away, change nothing in the game or in what
   the board is drawn from. That the game is paused in between is only tested.
 - **The deal.** Each player who is still in gets a full hand. The hands and the track together never
@@ -148,7 +157,7 @@ person's turn counts as that person.
 - That the deck has the sizes in the table, that a hand is four cards, that the marble starts with 6,
   and that each deal is fresh and fair.
 - The computers' odds and temperaments, and that they beat a player who doesn't think.
-- That a computer takes a challenge that's sure to win, and avoids a move that's sure to lose. Its
+- That a computer takes a challenge that's sure to win, and knows a sure loss when it sees one. Its
   moves are checked against src/positions.tests, which tries every card that it hasn't seen.
 
 In the drawing and in setting up a new game, indexes and sums that the compiler can't prove safe are

@@ -19,9 +19,9 @@ pub table Temperament | suspicion: F64 | swagger: F64 {
 // A drop is the only way out of a tight spot, so spending one has a price.
 const price_of_a_drop = 0.1
 
-// Takes whichever move seems less likely to cost a token.
 pub fn choose(seen: Sight, seat: Seat, temperament: Temperament) -> Move uses nothing {
   claim never panics
+  claim terminates
   claim if result is :build(card) { card < seen.hand.size }
   claim if result is :challenge { seen.hand.is_empty() or not seen.track.is_empty() }
 
@@ -31,8 +31,32 @@ pub fn choose(seen: Sight, seat: Seat, temperament: Temperament) -> Move uses no
       and every card in 0..seen.hand.size { is_sure_loss(seen, seat, :build(card)) }
   }
 
-  best = seen.hand.find_min_by(card => {
-    risk_of_building(seen, seat, card) - appeal(card, temperament)
+  // The odds are only estimates, so they can favor a card that has no chance. Such cards are set
+  // aside only then, since doing it first would also change some moves that are sound.
+  every_card = List.filled_by(seen.hand.size, card => Size(card))
+  favorite = go_by_odds(seen, seat, every_card, temperament)
+  if not is_sure_loss(seen, seat, favorite) { return favorite }
+
+  hopeful = every_card.filter(card => not is_sure_loss(seen, seat, :build(card)))
+  prove every card in 0..seen.hand.size {
+    every_card[card] == card and (hopeful.has(card) or is_sure_loss(seen, seat, :build(card)))
+  }
+
+  if hopeful.is_empty() and is_sure_loss(seen, seat, :challenge) { return favorite }
+  go_by_odds(seen, seat, hopeful, temperament)
+}
+
+// Challenges, or builds the best of these cards, whichever seems less likely to cost a token.
+fn go_by_odds(seen: Sight, seat: Seat, cards: [Size], temperament: Temperament) -> Move {
+  proved require every card in cards { card < seen.hand.size }
+
+  claim match result {
+    :build(card) => cards.has(card)
+    :challenge => cards.is_empty() or not is_sure_loss(seen, seat, :challenge)
+  }
+
+  best = cards.min_by(card => {
+    risk_of_building(seen, seat, seen.hand[card]) - appeal(seen.hand[card], temperament)
   }) else return :challenge
 
   if not seen.track.is_empty() and prefers_challenge(seen, seat, seen.hand[best], temperament) {
@@ -58,8 +82,6 @@ fn prefers_challenge(seen: Sight, seat: Seat, card: Piece, temperament: Temperam
   // Estimates and temperament only count when the result is in doubt.
   if not could_stop(seen) { return false }
   if not could_finish(seen) { return true }
-  after = after_building(seen, seat, card)
-  if forces_challenge(after) and not could_finish(after) { return true }
 
   // A challenge loses just when the marble finishes.
   chance_to_finish(seen) < temperament.suspicion * risk_of_building(seen, seat, card)

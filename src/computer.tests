@@ -156,6 +156,13 @@ test "a computer with awkward cards avoids a sure loss, on every track of three 
   }
 }
 
+// Max likes the hill best, and a challenge better. With the hill left out, he'd build the brake.
+test "a sure loss in its hand doesn't change a move that isn't one" {
+  track = [hidden(:hill), hidden(:hill), hidden(:brake)]
+  seen = Sight { ..seeing(track, [hill(8), brake(1), loop_of(2)]), histories: [record(0, 9); 4] }
+  expect is_sure_loss(seen, 0, :build(0)) and choose(seen, 0, :brash) == :challenge
+}
+
 test "a computer can tell when the next player has no cards, however many are still in" {
   var game = Game.new(0)
   while not game.is_over() {
