@@ -510,6 +510,20 @@ test "hiding your cards just after your move doesn't show the next person's" {
   expect hand_on(terminal.press(key)) == "" and terminal.screen() == covered
 }
 
+test "two people can play with Caps Lock on" {
+  var terminal = start(7, players.parse("Ann,Bob,Max,Zed"))
+  covered = terminal.screen()
+  expect hand_on(terminal.press("S")) == "hill 6 brake 2 brake 3 loop 4"
+  expect terminal.press("H") == covered
+  expect terminal.press("S1SC").contains("Bob challenges Ann.")
+  verdict = terminal.press(" ")
+  expect verdict.contains("The marble makes it, with 3 to spare!")
+  expect verdict.contains("Bob doubted it, and loses a token.")
+  expect terminal.press("Q") == with_question(verdict) and terminal.press("N") == verdict
+  _ = terminal.press("QY")
+  expect terminal.session.has_quit()
+}
+
 test "four people play a round, and all watch the run with no hand showing" {
   var terminal = four_people()
   var screen = terminal.press("s1s4s1s4s")
