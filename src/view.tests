@@ -713,6 +713,25 @@ test "q asks just when there's a game to lose, and asking changes nothing" (seed
   })
 }
 
+test "each letter that a screen listens for does the same as a capital" (seed: Int) {
+  set_time_limit(120s)
+  var rng = random.new(seed)
+  at_every_moment(seed, (terminal, referee) => {
+    if not referee.is_over() and rng.below(10) > 0 { return }
+    var before = terminal.after(["", "", "?", "q"][rng.below(4)])
+    if rng.below(5) == 0 { before.session.resize((60, 20)) }
+    _ = before.frame()
+
+    for event in before.session.active_events() {
+      :key(:char(letter), :plain) = event else continue
+      var small = before.after("{letter}".lower_ascii())
+      var capital = before.after("{letter}".upper_ascii())
+      expect capital.session.has_quit() == small.session.has_quit()
+      expect capital.screen() == small.screen()
+    }
+  })
+}
+
 // How far the game has got: the round, and then the pieces on its track.
 fn progress(state: App) -> (Int, Int) { (state.display().round, state.display().seen.track.size) }
 
