@@ -38,6 +38,8 @@ It needs a UTF-8 terminal of at least 80 by 24.
 | ? | Shows the rules |
 | q | Quits, but asks first if that would throw a game away |
 
+Letters work as capitals too, so Caps Lock makes no difference.
+
 Nothing is saved. So from a game's first piece, until every person is out or the game is over, q
 pauses the game and asks "Quit this game?". Then y quits, n or Esc plays on, and the game's other
 keys do nothing. Ctrl-C always quits at once, and so does q in a terminal that's too small.
@@ -148,6 +150,7 @@ person's turn counts as that person.
 - That a seed and the same moves give the same game as they did before, for two recorded games.
 - That s is the only key that asks to see a hand, and that h or a terminal that's too small covers
   it.
+- That each letter key does the same as a capital.
 - Which names `--seats` accepts, who is a computer, and that long names fit the screen.
 - That the timers move the game on and pause when they should, and that no frame of a run spoils its
   result.

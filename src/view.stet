@@ -39,7 +39,7 @@ pub fn show(edit state: App) {
 
 fn ask_for_room() {
   ui.text("Please make the terminal at least {board.columns} by {screen_rows}, or press q to quit.")
-  if ui.is_pressed(:char('q')) { ui.quit() }
+  if is_letter_pressed('q') { ui.quit() }
 }
 
 fn draw_page(edit frame: Frame, state: App) {
@@ -53,8 +53,8 @@ fn draw_page(edit frame: Frame, state: App) {
 fn offer_to_quit(edit state: App) {
   ui.label(" Quit this game?   [y] quit   [n] play on")
 
-  if ui.is_pressed(:char('y')) { ui.quit() }
-  if ui.is_pressed(:char('n')) or ui.is_pressed(:escape) { state.play_on() }
+  if is_letter_pressed('y') { ui.quit() }
+  if is_letter_pressed('n') or ui.is_pressed(:escape) { state.play_on() }
 }
 
 fn offer_to_play(edit state: App) {
@@ -73,22 +73,27 @@ fn play(edit state: App) {
   handle_quitting(edit state)
 }
 
+// Caps Lock may be on.
+fn is_letter_pressed(letter: Char) -> Bool {
+  ui.is_pressed(:char(letter)) or ui.is_pressed(:char(letter.upper_ascii()))
+}
+
 fn handle_keys(edit state: App) {
   for card in 0..hand_size {
     if ui.is_pressed(:char(Char('1' + u8(card)))) { state.play_human(:build(card)) }
   }
 
-  if ui.is_pressed(:char('c')) { state.play_human(:challenge) }
+  if is_letter_pressed('c') { state.play_human(:challenge) }
 
   // These are different keys, since the game can't tell who pressed one.
-  if ui.is_pressed(:char('s')) { state.uncover() }
-  if ui.is_pressed(:char('h')) { state.cover() }
+  if is_letter_pressed('s') { state.uncover() }
+  if is_letter_pressed('h') { state.cover() }
 
   // These are different keys, so that an impatient player can't skip a verdict.
   if ui.is_pressed(:char(' ')) { state.hurry() }
   if ui.is_pressed(:enter) { state.start_next_round() }
 
-  if can_start_again(state) and ui.is_pressed(:char('n')) { state.start_new_game() }
+  if can_start_again(state) and is_letter_pressed('n') { state.start_new_game() }
   if ui.is_pressed(:char('?')) { state.open_rules() }
 }
 
@@ -103,7 +108,7 @@ fn handle_timers(edit state: App) {
 }
 
 fn handle_quitting(edit state: App) {
-  if not ui.is_pressed(:char('q')) { return }
+  if not is_letter_pressed('q') { return }
   if has_begun(state) and not can_start_again(state) { state.ask_to_quit() } else { ui.quit() }
 }
 

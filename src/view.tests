@@ -473,7 +473,7 @@ test "only s uncovers a hand, and a key that's pressed twice doesn't move for th
   var terminal = four_people()
   covered = terminal.screen()
   expect is_covered_for(covered, "Ann")
-  for key in ["1", "c", " ", "\r", "n", "h", "S", "\t"] { expect terminal.press(key) == covered }
+  for key in ["1", "c", " ", "\r", "n", "h", "H", "\t"] { expect terminal.press(key) == covered }
   expect terminal.wait(1h) == covered
   expect hand_on(terminal.press("s")) == "hill 6 brake 2 brake 3 loop 4"
 
@@ -706,7 +706,7 @@ test "q asks just when there's a game to lose, and asking changes nothing" (seed
 
     question = with_question(before.screen())
     expect asked.screen() == question and asked.after("y").session.has_quit()
-    for key in "1234csh \r?q".chars { expect asked.press("{key}") == question }
+    for key in "1234cshCSH \r?qQ".chars { expect asked.press("{key}") == question }
     expect asked.wait(1h) == question and not asked.session.has_quit()
     expect asked.press(["n", "\x1b"][rng.below(2)]) == before.screen()
     expect asked.state.display() == before.state.display()
