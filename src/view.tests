@@ -753,6 +753,13 @@ test "the longest names fit beside sixteen pieces, and a person with no cards pr
   expect table.terminal.screen().contains(" wins the game!")
 }
 
+test "a person with no cards had to challenge, and didn't doubt it" {
+  var terminal = start(1, players.parse("Ann,Bob,Cleo,Dmitri"))
+  screen = terminal.press("s1".repeat(16) + "sc ")
+  expect screen.contains("The marble makes it, with 7 to spare!")
+  expect screen.lines()[17].trim() == "Ann had to challenge, and loses a token."
+}
+
 test "n waits until every person is out, and the computers then play on" {
   var table = sit_down(28, players.parse("Ann,Bob,Max,Zed"))
   while not table.referee.can_start_again() {
