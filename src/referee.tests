@@ -360,7 +360,8 @@ fn Referee.consequence(self) -> Text {
 
 fn Referee.penalty(self) -> Text {
   loser = @loser()
-  mistake = if loser == @turn { "doubted it" } else { "built last" }
+  challenge = if @hands[@turn].is_empty() { "had to challenge" } else { "doubted it" }
+  mistake = if loser == @turn { challenge } else { "built last" }
   (verb, whose) = if @is_you(loser) { ("lose", "your") } else { ("loses", "their") }
   loss = if @tokens[loser] == 0 { "{whose} last token" } else { "a token" }
   "{@names[loser]} {mistake}, and {verb} {loss}."

@@ -760,6 +760,21 @@ test "a person with no cards had to challenge, and didn't doubt it" {
   expect screen.lines()[17].trim() == "Ann had to challenge, and loses a token."
 }
 
+test "You and the computers have to challenge too, and the longest verdict fits" {
+  (seed, seated, verdict) = each(
+    (16, solo, "You had to challenge, and lose a token."),
+    (20, solo, "Zed had to challenge, and loses their last token. You win the game!"),
+    (
+      1,
+      players.parse("Margaret,Jennifer,Ada,Max"),
+      "Jennifer had to challenge, and loses their last token. Margaret wins the game!",
+    ),
+  )
+  var table = sit_down(seed, seated)
+  while not table.referee.is_over() { table.press(table.referee.advice()) }
+  expect table.transcript.contains(verdict)
+}
+
 test "n waits until every person is out, and the computers then play on" {
   var table = sit_down(28, players.parse("Ann,Bob,Max,Zed"))
   while not table.referee.can_start_again() {
