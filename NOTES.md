@@ -47,6 +47,8 @@ None.
 - The run and the verdict of a covered round show no hand, and every size starts as "?".
 - Hands aren't refilled during a round, so a player with no cards has to challenge. An empty track
   can't be challenged.
+- The verdict says that a challenger who pays "had to challenge" if they had no cards, and otherwise
+  that they "doubted it".
 - Every round is dealt from the whole deck, shuffled again.
 - A marble with no energy left still rolls on to the next piece, or finishes.
 - A bluff belongs to the piece that stopped the marble. So the last builder may pay while an earlier

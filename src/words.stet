@@ -4,7 +4,7 @@ import ./forecast { Forecast, Spread }
 import ./game { Showdown }
 import ./piece { Piece }
 import ./players { Player, Players }
-import ./seats { Tokens }
+import ./seats
 
 // Returns what has just happened, and what follows from it.
 pub fn commentary(shown: Display) -> (Text, Text) {
@@ -13,7 +13,7 @@ pub fn commentary(shown: Display) -> (Text, Text) {
     return (accusation(shown.players, showdown), taunt(showdown))
   }
 
-  (outcome(shown.players, showdown), penalty(shown.players, showdown, shown.tokens))
+  (outcome(shown.players, showdown), penalty(shown, showdown))
 }
 
 pub fn forecast_line(outlook: Forecast) -> Text {
@@ -91,10 +91,17 @@ fn outcome(players: Players, showdown: Showdown) -> Text {
   "{name} needs {bluff.piece.requirement()}, and the marble has only {energy}!"
 }
 
-fn penalty(players: Players, showdown: Showdown, tokens_left: Tokens) -> Text {
-  loser = players[showdown.loser]
-  mistake = if showdown.loser == showdown.builder { "built last" } else { "doubted it" }
-  loss = if tokens_left[showdown.loser] > 0 {
+fn penalty(shown: Display, showdown: Showdown) -> Text {
+  loser = shown.players[showdown.loser]
+  mistake = if showdown.loser == showdown.builder {
+    "built last"
+  } else if shown.cards_held[showdown.challenger] == 0 {
+    "had to challenge"
+  } else {
+    "doubted it"
+  }
+
+  loss = if shown.tokens[showdown.loser] > 0 {
     "a token"
   } else {
     "{if loser.is_you() { "your" } else { "their" }} last token"
@@ -102,6 +109,6 @@ fn penalty(players: Players, showdown: Showdown, tokens_left: Tokens) -> Text {
 
   verb = if loser.is_you() { "lose" } else { "loses" }
   sentence = "{loser.name} {mistake}, and {verb} {loss}."
-  winner = seats.winner(tokens_left) else return sentence
-  "{sentence} {does(players[winner], "win")} the game!"
+  winner = seats.winner(shown.tokens) else return sentence
+  "{sentence} {does(shown.players[winner], "win")} the game!"
 }
