@@ -23,7 +23,7 @@ None.
    a marble that finishes has an energy within the numbers shown.
 8. **A key for hiding cards never shows any.** s only shows cards, and h only hides them.
 9. **One slip never throws a game away.** From a game's first piece, while a person could still win,
-   n is refused and q asks first, unless the terminal is too small. Asking changes nothing in the
+   n is refused, and q asks first in a terminal that's large enough. Asking changes nothing in the
    game, and shows nothing that was hidden.
 10. **A computer never chooses a sure loss while it has a move that isn't one.** README.md says what
     counts as one.

@@ -132,8 +132,8 @@ person's turn counts as that person.
   while their own cards are on show, and can always ask for them on their turn.
 - **Sure losses.** A computer chooses a move that it has worked out to be a sure loss only if all of
   its moves are. Working out which moves those are is only tested.
-- **Asking to quit.** Putting the question, and taking it away, change nothing in the game or in what
-  the board is drawn from. That the game is paused in between is only tested.
+- **Asking to quit.** Putting the question, and taking it away, change nothing in the game or in
+  what the board is drawn from. That the game is paused in between is only tested.
 - **The deal.** Each player who is still in gets a full hand. The hands and the track together never
   have more of a card than the deck does.
 - **The game ends.** After a piece is built, the turn goes to the next player who has tokens. Until
@@ -154,8 +154,8 @@ person's turn counts as that person.
 - Which names `--seats` accepts, who is a computer, and that long names fit the screen.
 - That the timers move the game on and pause when they should, and that no frame of a run spoils its
   result.
-- That no one key but Ctrl-C throws away a game that a person could still win, unless the terminal
-  is too small. When q asks, what each key does then, and that n starts a fresh game.
+- That n can't throw away a game that a person could still win, and that it starts a fresh one.
+- When q asks first, and what each key does while it's asking.
 - The picture of the track, some of the colors, and the numbers on the page of rules.
 - That the deck has the sizes in the table, that a hand is four cards, that the marble starts with 6,
   and that each deal is fresh and fair.
