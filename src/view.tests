@@ -1,32 +1,10 @@
-// A Session runs the view with no terminal.
 import random
-import extra/tui { Frame }
 import ./players { Players, solo }
-import ./referee { Referee }
-
-type Terminal { state: App, session: ui.Session }
-
-fn start(seed: Int, seated: Players = solo) -> Terminal {
-  var terminal = Terminal { state: App.new(seed, seated), session: ui.Session.new((80, 24)) }
-  _ = terminal.press("\r")
-  terminal
+import ./view_tests/support/screen {
+  forecast_on, hand_on, is_covered_for, track_on, with_question, wording,
 }
-
-fn Terminal.frame(edit self) -> Frame {
-  @session.render((edit provider) => with ui.View = edit provider { show(edit @state) })
-}
-
-fn Terminal.screen(edit self) -> Text { @frame().text() }
-
-fn Terminal.press(edit self, keys: Str) -> Text {
-  @session.send_keys(keys)
-  @screen()
-}
-
-fn Terminal.wait(edit self, time: Duration) -> Text {
-  @session.advance(time)
-  @screen()
-}
+import ./view_tests/support/table { at_every_moment, random_seats, sit_down }
+import ./view_tests/support/terminal { Interruption, Terminal, start }
 
 // With this seed, the user opens with a drop 4, and the computers add a hill 6, a brake 3 and a
 // drop 4.
@@ -96,38 +74,6 @@ test "any keys play a game to its end, without showing another player's sizes" (
   expect terminal.press("n").contains("Round 1\n")
 }
 
-// Leaves out the picture of the track, the cards' borders and the spacing.
-fn wording(screen: Str) -> List<Text> {
-  screen.lines().filter_map(line => {
-    var row = ""
-    for char in line.chars {
-      is_drawing = char is '⠁'..='⣿' | '┊' | '●' | '╭' | '─' | '╮' | '│' | '╰' | '╯'
-      row.push_char(if is_drawing { ' ' } else { char })
-    }
-
-    if row.is_blank() { none } else { row.words().list().join(" ") }
-  })
-}
-
-type Table { terminal: Terminal, referee: Referee, transcript: Text = "" }
-
-fn sit_down(seed: Int, seated: Players = solo) -> Table {
-  Table {
-    terminal: start(seed, seated),
-    referee: Referee.new(seed, seated.map(player => player.name)),
-  }
-}
-
-// The referee knows every size, and works out for itself what each computer may see. So a leak to
-// the screen changes the wording, and a leak to a computer changes the play.
-fn Table.press(edit self, key: Str) {
-  @referee.press(key)
-  screen = @terminal.press(key)
-  expect wording(screen) == @referee.screen()
-  expect @terminal.highlights() == @referee.highlights()
-  @transcript.add(screen)
-}
-
 const random_keys: List<Text> = ["1", "2", "3", "4", "5", "c", " ", " ", " ", " ", "\r"]
 
 fn play_at_random(seed: Int, seated: Players = solo) {
@@ -170,18 +116,6 @@ test "n does nothing until the user is out, and then deals from the next seed" {
   expect table.terminal.press("n") == start(seed +% 1).screen()
 }
 
-// Waits for the marble, and checks each frame on the way.
-fn Table.watch_run(edit self) {
-  var screens = List<Text>(), screen = @terminal.screen()
-  while screen.contains("[space] hurry") {
-    screens.push(wording(screen).join("\n"))
-    screen = @terminal.wait(playback.tick)
-  }
-
-  screens.dedup()
-  expect screens == @referee.screens_of_run()
-}
-
 test "a game goes on by itself between the user's moves, and no frame spoils a run" {
   // The user wins one of these games, and watches the end of another. Two people share the third.
   (seed, seated, ending) = each(
@@ -209,12 +143,6 @@ test "a game goes on by itself between the user's moves, and no frame spoils a r
   }
 
   expect table.terminal.screen().contains(ending)
-}
-
-// Returns the texts that stand out in reverse colors.
-fn Terminal.highlights(edit self) -> List<Text> {
-  runs = @frame().runs().flat_map(row => row)
-  runs.filter(run => run.style.reverse).map(run => copy run.text.trim())
 }
 
 test "only the player whose turn it is stands out, and then the piece that stopped the marble" {
@@ -304,11 +232,6 @@ test "one slip onto q doesn't throw a game away" {
   var terminal = start(7)
   _ = terminal.press("1q")
   expect not terminal.session.has_quit()
-}
-
-// Returns this screen with the question in place of its row of keys.
-fn with_question(screen: Str) -> Text {
-  screen.replace(screen.lines()[23], " Quit this game?   [y] quit   [n] play on")
 }
 
 test "the game is paused while q asks, and n or Esc plays on" {
@@ -406,12 +329,6 @@ test "q quits at once in a terminal that's too small, even if it was asking" {
   expect terminal.session.has_quit()
 }
 
-// Returns the cards that are on show, such as "hill 6 brake 2".
-fn hand_on(screen: Str) -> Text { wording(screen.lines()[20]).join("") }
-
-// Returns the labels under the track.
-fn track_on(screen: Str) -> Text { wording(screen.lines()[13]).join("") }
-
 test "with no seats named, the game is You against Ada, Max and Zed" {
   var terminal = start(7)
   expect wording(terminal.screen())[1]
@@ -462,12 +379,6 @@ test "the referee agrees when a long name has to be cut" {
 }
 
 fn four_people() -> Terminal { start(7, players.parse("Ann,Bob,Cleo,Dmitri")) }
-
-fn is_covered_for(screen: Str, name: Str) -> Bool {
-  screen.contains("{name}'s turn. Everyone else look away, then {name} presses s.")
-    and hand_on(screen) == ""
-    and not track_on(screen).bytes.any(byte => byte.is_digit())
-}
 
 test "only s uncovers a hand, and a key that's pressed twice doesn't move for the next person" {
   var terminal = four_people()
@@ -548,21 +459,6 @@ test "four people play a round, and all watch the run with no hand showing" {
   expect hand_on(terminal.press("s")) == "drop 1 brake 3 loop 8 loop 9"
 }
 
-type Interruption = hiding | rules | small_terminal
-
-fn Terminal.interrupt(edit self, how: Interruption) -> Text {
-  match how {
-    :hiding => @press("h")
-    :rules => @press("?\r")
-    :small_terminal => {
-      @session.resize((60, 20))
-      expect @press("s").contains("at least 80 by 24")
-      @session.resize((80, 24))
-      @screen()
-    }
-  }
-}
-
 test "h, the rules and a small terminal cover the board without moving" {
   var terminal = four_people()
   covered = terminal.screen()
@@ -617,13 +513,6 @@ test "nothing is covered from the round after the last other person goes out" {
   expect is_covered_for(screen, "Ann") and screen == start(29, seated).screen()
 }
 
-// Any four of these, in any order, are one to four people.
-fn random_seats(edit rng: random.Rng) -> Players {
-  var names: List<Text> = ["Ada", "Max", "Zed", "Al", "Alf", "Margaret", "Jennifer"]
-  rng.shuffle(edit names)
-  players.parse(names[..4].join(","))
-}
-
 test "the referee agrees whoever sits where, whatever is pressed or interrupted" (seed: Int) {
   set_time_limit(120s)
   var rng = random.new(seed)
@@ -644,25 +533,6 @@ test "the referee agrees whoever sits where, whatever is pressed or interrupted"
   }
 
   for key in ["s", "1", "c", " ", "\r", "n", "s"] { table.press(key) }
-}
-
-// Plays a game with random seats, and calls `check` before each key and at the end.
-fn at_every_moment(seed: Int, check: fn(Terminal, Referee)) {
-  var rng = random.new(seed)
-  var table = sit_down(seed, random_seats(edit rng))
-  loop {
-    check(table.terminal, table.referee)
-    if table.referee.is_over() { return }
-    table.press(table.referee.advice())
-  }
-}
-
-// Returns a copy of the terminal on which these keys have been pressed.
-fn Terminal.after(self, keys: Str) -> Terminal {
-  var other = copy self
-  other.session.send_keys(keys)
-  _ = other.frame()
-  other
 }
 
 test "the key for hiding cards leaves none on show in a covered round, whenever it's pressed" (
@@ -830,9 +700,6 @@ test "a seed and the same moves give the game that they always have" {
     "hill 2 drop 2 hill 6 drop 2 hill 8 loop 5",
   ]
 }
-
-// Returns the row above the commentary.
-fn forecast_on(screen: Str) -> Text { screen.lines()[15].trim() }
 
 test "the forecast follows a round, whoever's turn it is, and is gone from the challenge on" {
   var terminal = start(7)
