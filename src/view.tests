@@ -81,7 +81,7 @@ fn play_at_random(seed: Int, seated: Players = solo) {
   while not table.referee.is_over() { table.press(random_keys[rng.below(random_keys.size)]) }
 
   // A finished game stays on the screen until the user asks for another.
-  for key in ["1", "c", " ", "\r", "n"] { table.press(key) }
+  table.press("1c \rn")
 }
 
 test "every word on the screen agrees with a referee, whatever is pressed" (seed: Int) {
@@ -99,7 +99,7 @@ const eventful_win = 173
 
 test "the referee agrees on the screens that random keys seldom reach" {
   var table = sit_down(eventful_win)
-  while not table.referee.is_over() { table.press(table.referee.advice()) }
+  table.play_to_end()
   for rare in ["You win the game!", "no pieces left", "L? ", "with 0 to spare", "has only 0"] {
     expect table.transcript.contains(rare)
   }
@@ -108,10 +108,7 @@ test "the referee agrees on the screens that random keys seldom reach" {
 test "n does nothing until the user is out, and then deals from the next seed" {
   seed = each(1, Int.max_value())
   var table = sit_down(seed)
-  while not table.referee.can_start_again() {
-    for key in ["n", "\r", "c", "1", " "] { table.press(key) }
-  }
-
+  table.play_until_n_is_allowed("n\rc1 ")
   expect not table.referee.is_over()
   expect table.terminal.press("n") == start(seed +% 1).screen()
 }
@@ -358,14 +355,11 @@ test "the referee agrees wherever one person and the computers sit" {
 
 test "a computer that starts a new game gets its full time to think" {
   var table = sit_down(1, players.parse("Zed,Ann,Ada,Max"))
-  while not table.referee.can_start_again() {
-    for key in ["\r", "c", "1", " "] { table.press(key) }
-  }
-
+  table.play_until_n_is_allowed("\rc1 ")
   table.press("\r")
   while not table.terminal.screen().contains("Zed is thinking") {
     expect not table.referee.is_over()
-    table.press(table.referee.advice())
+    table.follow_advice()
   }
 
   _ = table.terminal.wait(thinking_time - 1ms)
@@ -494,7 +488,7 @@ test "nothing is covered from the round after the last other person goes out" {
   var table = sit_down(28, seated)
   for round, size in [7, 7, 9] {
     if round > 0 { table.press("\r") }
-    for key in ["s", "4", "s", "c", " "] { table.press(key) }
+    table.press("s4sc ")
     expect table.terminal.screen().contains("Ann's loop needs {size}, and the marble has only 6!")
   }
 
@@ -508,7 +502,7 @@ test "nothing is covered from the round after the last other person goes out" {
   expect screen.contains("Round 4") and screen.contains("Bob's turn. Build the first piece.")
   expect hand_on(screen) == "hill 4 loop 2 loop 3 loop 4" and table.terminal.press("s") == screen
 
-  while not table.referee.can_start_again() { table.press(table.referee.advice()) }
+  table.play_until_n_is_allowed()
   screen = table.terminal.press("n")
   expect is_covered_for(screen, "Ann") and screen == start(29, seated).screen()
 }
@@ -532,7 +526,7 @@ test "the referee agrees whoever sits where, whatever is pressed or interrupted"
     if not table.referee.can_start_again() and rng.below(20) == 0 { table.press("n") }
   }
 
-  for key in ["s", "1", "c", " ", "\r", "n", "s"] { table.press(key) }
+  table.press("s1c \rns")
 }
 
 test "the key for hiding cards leaves none on show in a covered round, whenever it's pressed" (
@@ -607,19 +601,16 @@ fn progress(state: App) -> (Int, Int) { (state.display().round, state.display().
 
 test "the longest names fit beside sixteen pieces, and a person with no cards presses s too" {
   var table = sit_down(7, players.parse("Al,Alf,Margaret,Jennifer"))
-  for _ in 0..16 {
-    for key in ["s", "1"] { table.press(key) }
-  }
-
+  table.press("s1".repeat(16))
   covered = table.terminal.screen()
   expect is_covered_for(covered, "Al") and table.terminal.press("c") == covered
   expect wording(covered).has("Al Alf Mar Jen ".repeat(4).trim())
-  for key in ["s", "c"] { table.press(key) }
+  table.press("sc")
   expect table.transcript.contains("Al has no pieces left, and must challenge Jennifer.")
   table.watch_run()
   table.referee.press(" ")
 
-  while not table.referee.is_over() { table.press(table.referee.advice()) }
+  table.play_to_end()
   expect table.terminal.screen().contains(" wins the game!")
 }
 
@@ -641,21 +632,19 @@ test "You and the computers have to challenge too, and the longest verdict fits"
     ),
   )
   var table = sit_down(seed, seated)
-  while not table.referee.is_over() { table.press(table.referee.advice()) }
+  table.play_to_end()
   expect table.transcript.contains(verdict)
 }
 
 test "n waits until every person is out, and the computers then play on" {
   var table = sit_down(28, players.parse("Ann,Bob,Max,Zed"))
-  while not table.referee.can_start_again() {
-    for key in ["n", "\r", "s", "c", "4", " "] { table.press(key) }
-  }
-
+  table.play_until_n_is_allowed("n\rsc4 ")
   expect not table.referee.is_over()
   table.press("\r")
   while not table.referee.is_over() {
     expect table.terminal.screen().contains("Only computers are left, and they play on.")
-    for key in ["s", "1", "c", table.referee.advice()] { table.press(key) }
+    table.press("s1c")
+    table.follow_advice()
   }
 }
 
@@ -663,7 +652,7 @@ test "n waits until every person is out, and the computers then play on" {
 fn tracks_of_game(seed: Int, seated: Players) -> List<Text> {
   var table = sit_down(seed, seated), tracks = List<Text>()
   while not table.referee.is_over() {
-    table.press(table.referee.advice())
+    table.follow_advice()
     if table.referee.phase is :settled { tracks.push(track_on(table.terminal.screen())) }
   }
 

@@ -17,12 +17,28 @@ pub fn sit_down(seed: Int, seated: Players = solo) -> Table {
 
 // The referee knows every size, and works out for itself what each computer may see. So a leak to
 // the screen changes the wording, and a leak to a computer changes the play.
-pub fn Table.press(edit self, key: Str) {
-  @referee.press(key)
-  screen = @terminal.press(key)
-  expect wording(screen) == @referee.screen()
-  expect @terminal.highlights() == @referee.highlights()
-  @transcript.add(screen)
+pub fn Table.press(edit self, keys: Str) {
+  for key in keys.chars {
+    @referee.press("{key}")
+    screen = @terminal.press("{key}")
+    expect wording(screen) == @referee.screen()
+    expect @terminal.highlights() == @referee.highlights()
+    @transcript.add(screen)
+  }
+}
+
+// Presses the one key that the referee advises, to move the game on.
+pub fn Table.follow_advice(edit self) { @press(@referee.advice()) }
+
+pub fn Table.play_to_end(edit self) {
+  while not @referee.is_over() { @follow_advice() }
+}
+
+// Presses these keys over and over, or with none, follows the referee's advice.
+pub fn Table.play_until_n_is_allowed(edit self, keys: Str? = none) {
+  while not @referee.can_start_again() {
+    if keys is some(repeated) { @press(repeated) } else { @follow_advice() }
+  }
 }
 
 // Waits for the marble, and checks each frame on the way.
@@ -51,6 +67,6 @@ pub fn at_every_moment(seed: Int, check: fn(Terminal, Referee)) {
   loop {
     check(table.terminal, table.referee)
     if table.referee.is_over() { return }
-    table.press(table.referee.advice())
+    table.follow_advice()
   }
 }

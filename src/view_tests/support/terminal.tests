@@ -34,8 +34,7 @@ pub fn Terminal.press(edit self, keys: Str) -> Text {
 // Returns a copy of the terminal on which these keys have been pressed.
 pub fn Terminal.after(self, keys: Str) -> Terminal {
   var other = copy self
-  other.session.send_keys(keys)
-  _ = other.frame()
+  _ = other.press(keys)
   other
 }
 
