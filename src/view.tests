@@ -1,14 +1,14 @@
 import random
 import ./players { Players, solo }
 import ./view_tests/support/screen {
-  forecast_on, hand_on, is_covered_for, track_on, with_question, wording,
+  bluffs_on, consequence_row, energies_on, energy_row, forecast_on, hand_on, is_covered_for,
+  seats_on, track_on, with_question, wording,
+}
+import ./view_tests/support/seeds {
+  big_loops, eventful_win, example_deal, out_with_no_cards, quiet_round,
 }
 import ./view_tests/support/table { at_every_moment, random_seats, sit_down }
 import ./view_tests/support/terminal { Interruption, Terminal, start }
-
-// With this seed, the user opens with a drop 4, and the computers add a hill 6, a brake 3 and a
-// drop 4.
-const quiet_round = 1
 
 test "a card goes from the hand to the track, and the computers follow one at a time" {
   var terminal = start(quiet_round)
@@ -20,7 +20,7 @@ test "a card goes from the hand to the track, and the computers follow one at a 
   expect terminal.wait(1h).contains("[1-3] build   [c] challenge")
 }
 
-test "a challenge shows every size and joint, and waits for the user" {
+test "a challenge shows every size and joint, and waits for Enter" {
   var terminal = start(quiet_round)
   _ = terminal.press("1   c ")
   screen = terminal.wait(1h)
@@ -37,11 +37,11 @@ test "the marble's run plays by itself, and the score waits for it" {
   while terminal.state.stage() is :rolling {
     expect not screen.contains("◇") and terminal.press("\rn") == screen
     screen = terminal.wait(playback.tick)
-    energies.push(screen.lines()[12].words().list()[1..].join(" "))
+    energies.push(energies_on(screen))
   }
 
   energies.dedup()
-  expect energies == ["6", "6 10", "6 10 7", "6 10 7 4", "6 10 7 4 8"]
+  expect energies == ["6", "6 10", "6 10 7", "6 10 7 4", "6 10 7 4 8"].map(row => "energy {row}")
   expect screen.contains("You  ◆◆◇")
 }
 
@@ -65,8 +65,8 @@ test "any keys play a game to its end, without showing another player's sizes" (
     screen = terminal.press(["1", "2", "3", "4", "c", " ", " ", "\r"][rng.below(8)])
     if terminal.state.display().showdown is none {
       others = terminal.state.display().seen.track.count(seen => seen.builder != 0)
-      expect screen.lines()[13].count("?") == others
-      expect screen.lines()[12].trim() == "energy  6"
+      expect track_on(screen).count("?") == others
+      expect screen.lines()[energy_row].trim() == "energy  6"
     }
   }
 
@@ -80,7 +80,7 @@ fn play_at_random(seed: Int, seated: Players = solo) {
   var table = sit_down(seed, seated), rng = random.new(seed)
   while not table.referee.is_over() { table.press(random_keys[rng.below(random_keys.size)]) }
 
-  // A finished game stays on the screen until the user asks for another.
+  // A finished game stays on the screen until someone asks for another.
   table.press("1c \rn")
 }
 
@@ -89,13 +89,9 @@ test "every word on the screen agrees with a referee, whatever is pressed" (seed
   play_at_random(seed)
 }
 
-test "the referee agrees when the user's last token goes with no cards in hand" {
-  play_at_random(39)
+test "the referee agrees when your last token goes with no cards in hand" {
+  play_at_random(out_with_no_cards)
 }
-
-// A user who follows the referee's advice wins this game. If the computers' play changes, look for
-// another seed that reaches all the screens below.
-const eventful_win = 173
 
 test "the referee agrees on the screens that random keys seldom reach" {
   var table = sit_down(eventful_win)
@@ -105,7 +101,7 @@ test "the referee agrees on the screens that random keys seldom reach" {
   }
 }
 
-test "n does nothing until the user is out, and then deals from the next seed" {
+test "n does nothing until you're out, and then deals from the next seed" {
   seed = each(1, Int.max_value())
   var table = sit_down(seed)
   table.play_until_n_is_allowed("n\rc1 ")
@@ -113,12 +109,12 @@ test "n does nothing until the user is out, and then deals from the next seed" {
   expect table.terminal.press("n") == start(seed +% 1).screen()
 }
 
-test "a game goes on by itself between the user's moves, and no frame spoils a run" {
-  // The user wins one of these games, and watches the end of another. Two people share the third.
+test "a game goes on by itself between a person's moves, and no frame spoils a run" {
+  // You win one of these games, and watch the end of another. Two people share the third.
   (seed, seated, ending) = each(
     (eventful_win, solo, "You win the game!"),
     (2, solo, "You're out, and watching."),
-    (7, players.parse("Zed,Ann,Ada,Bob"), " wins the game!"),
+    (example_deal, players.parse("Zed,Ann,Ada,Bob"), " wins the game!"),
   )
   var table = sit_down(seed, seated)
   while not table.referee.is_over() {
@@ -226,13 +222,13 @@ test "before the first piece, q quits at once on a screen of any size" (
 }
 
 test "one slip onto q doesn't throw a game away" {
-  var terminal = start(7)
+  var terminal = start(example_deal)
   _ = terminal.press("1q")
   expect not terminal.session.has_quit()
 }
 
 test "the game is paused while q asks, and n or Esc plays on" {
-  var terminal = start(7)
+  var terminal = start(example_deal)
   before = terminal.press("1")
   asking = terminal.press("q")
   expect before.contains("Ada is thinking") and asking == with_question(before)
@@ -244,11 +240,11 @@ test "the game is paused while q asks, and n or Esc plays on" {
     expect terminal.wait(thinking_time).contains(news)
   }
 
-  expect wording(terminal.press("c ")).has("energy 6 3 0 4 3")
+  expect energies_on(terminal.press("c ")) == "energy 6 3 0 4 3"
 }
 
 test "the marble waits while q asks, and then goes on from where it was" {
-  var terminal = start(7)
+  var terminal = start(example_deal)
   _ = terminal.press("1   c")
   for _ in 0..80 { _ = terminal.wait(playback.tick) }
   var unasked = copy terminal
@@ -260,7 +256,7 @@ test "the marble waits while q asks, and then goes on from where it was" {
 }
 
 test "q asks under the page of rules, which stays open, and only then does y quit" {
-  var terminal = start(7)
+  var terminal = start(example_deal)
   expect terminal.press("1") == terminal.press("y")
   rules = terminal.press("?")
   expect terminal.press("q") == with_question(rules) and terminal.press("\x1b") == rules
@@ -270,7 +266,7 @@ test "q asks under the page of rules, which stays open, and only then does y qui
 }
 
 test "q asks on the empty track of round 2" {
-  var terminal = start(7)
+  var terminal = start(example_deal)
   before = terminal.press("1   c \r")
   expect before.contains("Round 2") and track_on(before) == ""
   expect terminal.press("q") == with_question(before) and not terminal.session.has_quit()
@@ -293,7 +289,7 @@ test "Max challenges three brakes, which none of his cards could follow" {
   expect terminal.screen().contains("Round 4") and terminal.screen().contains("Max is thinking")
   expect terminal.press(" ").contains("Max challenges Ada.")
   screen = terminal.press(" ")
-  expect wording(screen).has("energy 6 4 1")
+  expect energies_on(screen) == "energy 6 4 1"
   expect screen.contains("Ada's brake needs 2, and the marble has only 1!")
   expect screen.contains("Ada built last, and loses a token.")
 }
@@ -317,7 +313,7 @@ test "q quits at once when you're out, and when the game has a winner" {
 }
 
 test "q quits at once in a terminal that's too small, even if it was asking" {
-  var terminal = start(7)
+  var terminal = start(example_deal)
   _ = terminal.press(each("1", "1?", "1q"))
   terminal.session.resize(each((79, 24), (80, 23), (0, 0)))
   _ = terminal.press("y")
@@ -327,18 +323,18 @@ test "q quits at once in a terminal that's too small, even if it was asking" {
 }
 
 test "with no seats named, the game is You against Ada, Max and Zed" {
-  var terminal = start(7)
-  expect wording(terminal.screen())[1]
+  var terminal = start(example_deal)
+  expect seats_on(terminal.screen())
     == "You ◆◆◆ 4 cards Ada ◆◆◆ 4 cards Max ◆◆◆ 4 cards Zed ◆◆◆ 4 cards"
   expect hand_on(terminal.screen()) == "hill 6 brake 2 brake 3 loop 4"
   expect track_on(terminal.press("1   ")) == "hill 6 brake ? drop ? loop ?"
   screen = terminal.press("c ")
-  expect wording(screen).has("energy 6 3 0 4 3")
+  expect energies_on(screen) == "energy 6 3 0 4 3"
   expect screen.contains("You doubted it, and lose a token.")
 }
 
 test "one person's cards are always on show, in any seat" {
-  var terminal = start(7, players.parse("Zed,Ann,Ada,Max"))
+  var terminal = start(example_deal, players.parse("Zed,Ann,Ada,Max"))
   var screen = terminal.screen()
   expect screen.contains("Zed is thinking") and hand_on(screen) == "drop 1 drop 3 hill 4 brake 3"
   screen = terminal.wait(thinking_time)
@@ -350,7 +346,7 @@ test "one person's cards are always on show, in any seat" {
 
 test "the referee agrees wherever one person and the computers sit" {
   names = each("Ann,Zed,Max,Ada", "Zed,Ann,Ada,Max", "Max,Ada,Ann,Zed", "Ada,Zed,Max,Ann")
-  play_at_random(each(1, 39), players.parse(names))
+  play_at_random(each(quiet_round, out_with_no_cards), players.parse(names))
 }
 
 test "a computer that starts a new game gets its full time to think" {
@@ -369,10 +365,13 @@ test "a computer that starts a new game gets its full time to think" {
 }
 
 test "the referee agrees when a long name has to be cut" {
-  play_at_random(39, players.parse(each("Margaret,Ada,Max,Zed", "Ada,Max,Zed,Margaret")))
+  play_at_random(
+    out_with_no_cards,
+    players.parse(each("Margaret,Ada,Max,Zed", "Ada,Max,Zed,Margaret")),
+  )
 }
 
-fn four_people() -> Terminal { start(7, players.parse("Ann,Bob,Cleo,Dmitri")) }
+fn four_people() -> Terminal { start(example_deal, players.parse("Ann,Bob,Cleo,Dmitri")) }
 
 test "only s uncovers a hand, and a key that's pressed twice doesn't move for the next person" {
   var terminal = four_people()
@@ -384,7 +383,7 @@ test "only s uncovers a hand, and a key that's pressed twice doesn't move for th
 
   var screen = terminal.press("11")
   expect is_covered_for(screen, "Bob") and track_on(screen) == "hill ?"
-  expect wording(screen)[1].starts_with("Ann ◆◆◆ 3 cards Bob ◆◆◆ 4 cards")
+  expect seats_on(screen).starts_with("Ann ◆◆◆ 3 cards Bob ◆◆◆ 4 cards")
   screen = terminal.press("s")
   expect hand_on(screen) == "drop 1 drop 3 hill 4 brake 3" and track_on(screen) == "hill ?"
 }
@@ -416,7 +415,7 @@ test "hiding your cards just after your move doesn't show the next person's" {
 }
 
 test "two people can play with Caps Lock on" {
-  var terminal = start(7, players.parse("Ann,Bob,Max,Zed"))
+  var terminal = start(example_deal, players.parse("Ann,Bob,Max,Zed"))
   covered = terminal.screen()
   expect hand_on(terminal.press("S")) == "hill 6 brake 2 brake 3 loop 4"
   expect terminal.press("H") == covered
@@ -443,7 +442,7 @@ test "four people play a round, and all watch the run with no hand showing" {
   }
 
   expect track_on(screen) == "hill 6 brake 3 drop 4 loop 5"
-    and wording(screen).has("energy 6 3 0 4")
+    and energies_on(screen) == "energy 6 3 0 4"
   expect screen.contains("Dmitri's loop needs 5, and the marble has only 4!")
   expect screen.contains("Dmitri built last, and loses a token.")
   expect hand_on(screen) == "" and terminal.press("s") == screen
@@ -471,7 +470,7 @@ test "a small terminal covers the board while q asks, and the question is still 
 }
 
 test "the board stays covered while a computer thinks" {
-  var terminal = start(7, players.parse("Ann,ada,Bob,Zed"))
+  var terminal = start(example_deal, players.parse("Ann,ada,Bob,Zed"))
   var screen = terminal.press("s1")
   expect screen.contains("Ada is thinking")
     and track_on(screen) == "hill ?"
@@ -485,7 +484,7 @@ test "the board stays covered while a computer thinks" {
 
 test "nothing is covered from the round after the last other person goes out" {
   seated = players.parse("Ann,Bob,Max,Zed")
-  var table = sit_down(28, seated)
+  var table = sit_down(big_loops, seated)
   for round, size in [7, 7, 9] {
     if round > 0 { table.press("\r") }
     table.press("s4sc ")
@@ -493,8 +492,7 @@ test "nothing is covered from the round after the last other person goes out" {
   }
 
   var screen = table.terminal.screen()
-  expect wording(screen)[1].starts_with("Ann out")
-    and wording(screen)[2].starts_with("bluffed 3 of 3")
+  expect seats_on(screen).starts_with("Ann out") and bluffs_on(screen).starts_with("bluffed 3 of 3")
   expect hand_on(screen) == "" and table.terminal.press("n") == screen
 
   table.press("\r")
@@ -504,7 +502,7 @@ test "nothing is covered from the round after the last other person goes out" {
 
   table.play_until_n_is_allowed()
   screen = table.terminal.press("n")
-  expect is_covered_for(screen, "Ann") and screen == start(29, seated).screen()
+  expect is_covered_for(screen, "Ann") and screen == start(big_loops + 1, seated).screen()
 }
 
 test "the referee agrees whoever sits where, whatever is pressed or interrupted" (seed: Int) {
@@ -600,7 +598,7 @@ test "each letter that a screen listens for does the same as a capital" (seed: I
 fn progress(state: App) -> (Int, Int) { (state.display().round, state.display().seen.track.size) }
 
 test "the longest names fit beside sixteen pieces, and a person with no cards presses s too" {
-  var table = sit_down(7, players.parse("Al,Alf,Margaret,Jennifer"))
+  var table = sit_down(example_deal, players.parse("Al,Alf,Margaret,Jennifer"))
   table.press("s1".repeat(16))
   covered = table.terminal.screen()
   expect is_covered_for(covered, "Al") and table.terminal.press("c") == covered
@@ -618,7 +616,7 @@ test "a person with no cards had to challenge, and didn't doubt it" {
   var terminal = start(1, players.parse("Ann,Bob,Cleo,Dmitri"))
   screen = terminal.press("s1".repeat(16) + "sc ")
   expect screen.contains("The marble makes it, with 7 to spare!")
-  expect screen.lines()[17].trim() == "Ann had to challenge, and loses a token."
+  expect screen.lines()[consequence_row].trim() == "Ann had to challenge, and loses a token."
 }
 
 test "You and the computers have to challenge too, and the longest verdict fits" {
@@ -637,7 +635,7 @@ test "You and the computers have to challenge too, and the longest verdict fits"
 }
 
 test "n waits until every person is out, and the computers then play on" {
-  var table = sit_down(28, players.parse("Ann,Bob,Max,Zed"))
+  var table = sit_down(big_loops, players.parse("Ann,Bob,Max,Zed"))
   table.play_until_n_is_allowed("n\rsc4 ")
   expect not table.referee.is_over()
   table.press("\r")
@@ -661,7 +659,7 @@ fn tracks_of_game(seed: Int, seated: Players) -> List<Text> {
 
 // The referee borrows the deals and the computers' choices, so it wouldn't notice a change in them.
 test "a seed and the same moves give the game that they always have" {
-  expect tracks_of_game(7, solo) == [
+  expect tracks_of_game(example_deal, solo) == [
     "hill 6 brake 3 drop 4 loop 2 brake 2 drop 1 brake 4 drop 4",
     "brake 3 loop 3 drop 2 loop 5",
     "hill 4 loop 3 drop 2 brake 1 drop 3 loop 4",
@@ -675,7 +673,7 @@ test "a seed and the same moves give the game that they always have" {
     "brake 3 loop 2",
   ]
 
-  expect tracks_of_game(28, players.parse("Zed,Ann,Ada,Bob")) == [
+  expect tracks_of_game(big_loops, players.parse("Zed,Ann,Ada,Bob")) == [
     "loop 3 brake 3 drop 2 drop 4 loop 7 hill 2 loop 5 hill 6",
     "H4 B2 D3 B1 D4 D3 L5 H4 L2",
     "H4 D1 H2 B4 D5 H4 D2 B2 B3",
@@ -691,7 +689,7 @@ test "a seed and the same moves give the game that they always have" {
 }
 
 test "the forecast follows a round, whoever's turn it is, and is gone from the challenge on" {
-  var terminal = start(7)
+  var terminal = start(example_deal)
   expect forecast_on(terminal.screen()) == ""
   var screen = terminal.press("1")
   expect screen.contains("Ada is thinking")
@@ -699,7 +697,7 @@ test "the forecast follows a round, whoever's turn it is, and is gone from the c
   expect forecast_on(terminal.wait(thinking_time)) == "Forecast: it may finish, with 0 to 2."
   expect forecast_on(terminal.wait(thinking_time)) == "Forecast: it may finish, with 1 to 7."
   screen = terminal.wait(thinking_time)
-  expect screen.lines()[12..18].map(line => copy line.trim_end()) == [
+  expect screen.lines()[energy_row..=consequence_row].map(line => copy line.trim_end()) == [
     " energy  6",
     "           hill 6   brake ?  drop ?   loop ?",
     "             You      Ada      Max      Zed",
@@ -714,13 +712,13 @@ test "the forecast follows a round, whoever's turn it is, and is gone from the c
     screen = terminal.wait(playback.tick)
   }
 
-  expect wording(screen).has("energy 6 3 0 4 3") and forecast_on(screen) == ""
+  expect energies_on(screen) == "energy 6 3 0 4 3" and forecast_on(screen) == ""
   screen = terminal.press("\r")
   expect screen.contains("Round 2") and forecast_on(screen) == ""
 }
 
 test "the forecast says when the marble is sure to finish" {
-  var terminal = start(7)
+  var terminal = start(example_deal)
   expect forecast_on(terminal.press("2")) == "Forecast: it will finish, with 4."
   expect forecast_on(terminal.press(" ")) == "Forecast: it will finish, with 0 to 3."
   expect forecast_on(terminal.press(" ")) == "Forecast: it will finish, with 1 to 8."
@@ -728,7 +726,7 @@ test "the forecast says when the marble is sure to finish" {
 }
 
 test "the forecast says when the marble is sure to stop" {
-  var terminal = start(28)
+  var terminal = start(big_loops)
   for key in ["4", " ", " ", " "] {
     expect forecast_on(terminal.press(key)) == "Forecast: it can't finish."
   }
@@ -737,7 +735,7 @@ test "the forecast says when the marble is sure to stop" {
 }
 
 test "the forecast goes by one person's cards, in any seat" {
-  var terminal = start(7, players.parse("Zed,Ann,Ada,Max"))
+  var terminal = start(example_deal, players.parse("Zed,Ann,Ada,Max"))
   expect forecast_on(terminal.press(" ")) == "Forecast: it may finish, with 3 to 5."
   expect forecast_on(terminal.press("2")) == "Forecast: it may finish, with 6 to 8."
   expect forecast_on(terminal.press(" ")) == "Forecast: it may finish, with 2 to 7."

@@ -1,0 +1,23 @@
+// The seeds that several tests rest on. If the deal or the computers' play changes, look for others
+// that fit these descriptions.
+
+// The README's example, and the deal for most tests. The hands of its first round are:
+//   seat 0: hill 6, brake 2, brake 3, loop 4
+//   seat 1: drop 1, drop 3, hill 4, brake 3
+//   seat 2: drop 4, hill 6, brake 4, loop 7
+//   seat 3: drop 4, drop 5, loop 2, loop 5
+// If you open with the hill or the brake 2, the computers add a brake 3, a drop 4 and a loop 2.
+pub const example_deal = 7
+
+// If you open with your drop 4, the computers add a hill 6, a brake 3 and a drop 4.
+pub const quiet_round = 1
+
+// In each of the first three rounds, the first seat's fourth card is a loop that needs more than
+// the marble starts with.
+pub const big_loops = 28
+
+// With the keys that `play_at_random` presses, your last token goes when you have no cards.
+pub const out_with_no_cards = 39
+
+// If you follow the referee's advice, you win, and see screens that random keys seldom reach.
+pub const eventful_win = 173
