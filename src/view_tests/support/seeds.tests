@@ -1,5 +1,7 @@
 // The seeds that several tests rest on. If the deal or the computers' play changes, look for others
 // that fit these descriptions.
+import /src/players
+import ./terminal { Terminal, start }
 
 // The README's example, and the deal for most tests. The hands of its first round are:
 //   seat 0: hill 6, brake 2, brake 3, loop 4
@@ -21,3 +23,5 @@ pub const out_with_no_cards = 39
 
 // If you follow the referee's advice, you win, and see screens that random keys seldom reach.
 pub const eventful_win = 173
+
+pub fn four_people() -> Terminal { start(example_deal, players.parse("Ann,Bob,Cleo,Dmitri")) }

@@ -5,6 +5,10 @@ import /src/app { App }
 import /src/players { Players, solo }
 import /src/view
 
+// How long a computer takes over a move. It isn't taken from view.stet, so that a change is
+// noticed.
+pub const thinking_time = 1300ms
+
 pub data Terminal { state: App, session: ui.Session }
 
 // Returns a new game in a terminal of 80 by 24, with the rules closed.
