@@ -5,10 +5,11 @@ import ./view_tests/support/screen {
   track_on, with_question, wording,
 }
 import ./view_tests/support/seeds {
-  big_loops, eventful_win, example_deal, four_people, out_with_no_cards, quiet_round,
+  big_loops, eventful_win, example_deal, four_people, max_and_ada, out_with_no_cards, quiet_round,
+  replay,
 }
 import ./view_tests/support/table { at_every_moment, random_seats, sit_down }
-import ./view_tests/support/terminal { Interruption, Terminal, start }
+import ./view_tests/support/terminal { Interruption, start }
 
 test "a card goes from the hand to the track, and the computers follow one at a time" {
   var terminal = start(quiet_round)
@@ -99,14 +100,6 @@ test "the referee agrees on the screens that random keys seldom reach" {
   for rare in ["You win the game!", "no pieces left", "L? ", "with 0 to spare", "has only 0"] {
     expect table.transcript.contains(rare)
   }
-}
-
-test "n does nothing until you're out, and then deals from the next seed" {
-  seed = each(1, Int.max_value())
-  var table = sit_down(seed)
-  table.play_until_n_is_allowed("n\rc1 ")
-  expect not table.referee.is_over()
-  expect table.terminal.press("n") == start(seed +% 1).screen()
 }
 
 test "a game goes on by itself between a person's moves, and no frame spoils a run" {
@@ -209,81 +202,6 @@ test "a terminal that's too small pauses the game" {
   expect terminal.screen() == before
 }
 
-test "before the first piece, q quits at once on a screen of any size" (
-  columns: u8,
-  rows: u8,
-  opens_rules: Bool,
-) {
-  var terminal = start(quiet_round)
-  if opens_rules { _ = terminal.press("?") }
-  terminal.session.resize((Int(columns), Int(rows)))
-  _ = terminal.press("q")
-  expect terminal.session.has_quit()
-}
-
-test "one slip onto q doesn't throw a game away" {
-  var terminal = start(example_deal)
-  _ = terminal.press("1q")
-  expect not terminal.session.has_quit()
-}
-
-test "the game is paused while q asks, and n or Esc plays on" {
-  var terminal = start(example_deal)
-  before = terminal.press("1")
-  asking = terminal.press("q")
-  expect before.contains("Ada is thinking") and asking == with_question(before)
-  for key in [" ", "2", "c", "?", "q", "\r"] { expect terminal.press(key) == asking }
-  expect terminal.wait(5s) == asking and not terminal.session.has_quit()
-  expect terminal.press(each("n", "\x1b")) == before
-
-  for news in ["Ada adds a brake", "Max adds a drop", "Zed adds a loop"] {
-    expect terminal.wait(thinking_time).contains(news)
-  }
-
-  expect energies_on(terminal.press("c ")) == "energy 6 3 0 4 3"
-}
-
-test "the marble waits while q asks, and then goes on from where it was" {
-  var terminal = start(example_deal)
-  _ = terminal.press("1   c")
-  for _ in 0..80 { _ = terminal.wait(playback.tick) }
-  var unasked = copy terminal
-  asking = terminal.press("q")
-  expect terminal.wait(1h) == asking and terminal.press("n") == unasked.screen()
-  while unasked.state.stage() is :rolling {
-    expect terminal.wait(playback.tick) == unasked.wait(playback.tick)
-  }
-}
-
-test "q asks under the page of rules, which stays open, and only then does y quit" {
-  var terminal = start(example_deal)
-  expect terminal.press("1") == terminal.press("y")
-  rules = terminal.press("?")
-  expect terminal.press("q") == with_question(rules) and terminal.press("\x1b") == rules
-  expect not terminal.session.has_quit()
-  _ = terminal.press("qy")
-  expect terminal.session.has_quit()
-}
-
-test "q asks on the empty track of round 2" {
-  var terminal = start(example_deal)
-  before = terminal.press("1   c \r")
-  expect before.contains("Round 2") and track_on(before) == ""
-  expect terminal.press("q") == with_question(before) and not terminal.session.has_quit()
-}
-
-// Returns the game that these keys lead to, with _ for Space and E for Enter.
-fn replay(seed: Int, keys: Str) -> Terminal {
-  var terminal = start(seed)
-  _ = terminal.press(keys.replace("_", " ").replace("E", "\r"))
-  terminal
-}
-
-// In round 10 you're out, and it's Max's turn, with hill 6, hill 8 and loop 5.
-fn max_and_ada() -> Terminal {
-  replay(8797, "2____E_1____E_2___E__3__E4___1___E__c_E1___c_E_______E_______E___")
-}
-
 test "Max challenges three brakes, which none of his cards could follow" {
   var terminal = replay(34315, "2____E__1___3__E4___1____E_4_")
   expect terminal.screen().contains("Round 4") and terminal.screen().contains("Max is thinking")
@@ -301,27 +219,6 @@ test "Max keeps his hills after a hill and two brakes" {
   expect screen.contains("Max challenges Ada.") or screen.contains("Max adds a loop")
 }
 
-test "q quits at once when you're out, and when the game has a winner" {
-  var terminal = max_and_ada()
-  expect terminal.screen().contains("You're out, and watching.")
-  if each(true, false) {
-    while not terminal.screen().contains("wins the game!") { _ = terminal.press(" \r") }
-  }
-
-  _ = terminal.press("q")
-  expect terminal.session.has_quit()
-}
-
-test "q quits at once in a terminal that's too small, even if it was asking" {
-  var terminal = start(example_deal)
-  _ = terminal.press(each("1", "1?", "1q"))
-  terminal.session.resize(each((79, 24), (80, 23), (0, 0)))
-  _ = terminal.press("y")
-  expect not terminal.session.has_quit()
-  _ = terminal.press("q")
-  expect terminal.session.has_quit()
-}
-
 test "with no seats named, the game is You against Ada, Max and Zed" {
   var terminal = start(example_deal)
   expect seats_on(terminal.screen())
@@ -336,21 +233,6 @@ test "with no seats named, the game is You against Ada, Max and Zed" {
 test "the referee agrees wherever one person and the computers sit" {
   names = each("Ann,Zed,Max,Ada", "Zed,Ann,Ada,Max", "Max,Ada,Ann,Zed", "Ada,Zed,Max,Ann")
   play_at_random(each(quiet_round, out_with_no_cards), players.parse(names))
-}
-
-test "a computer that starts a new game gets its full time to think" {
-  var table = sit_down(1, players.parse("Zed,Ann,Ada,Max"))
-  table.play_until_n_is_allowed("\rc1 ")
-  table.press("\r")
-  while not table.terminal.screen().contains("Zed is thinking") {
-    expect not table.referee.is_over()
-    table.follow_advice()
-  }
-
-  _ = table.terminal.wait(thinking_time - 1ms)
-  table.press("n")
-  expect table.terminal.wait(thinking_time - 1ms).contains("Zed is thinking")
-  expect table.terminal.wait(1ms).contains("Ann's turn")
 }
 
 test "the referee agrees when a long name has to be cut" {
@@ -396,41 +278,6 @@ test "the referee agrees whoever sits where, whatever is pressed or interrupted"
   table.press("s1c \rns")
 }
 
-test "no one key throws away a game that a person could still win" (seed: Int) {
-  set_time_limit(120s)
-  var rng = random.new(seed)
-  at_every_moment(seed, (terminal, referee) => {
-    if not referee.has_game_to_lose() or rng.below(10) > 0 { return }
-    before = terminal.after(["", "?"][rng.below(2)])
-    for event in before.session.active_events() {
-      var slipped = copy before
-      slipped.session.send_event(event)
-      _ = slipped.frame()
-      expect not slipped.session.has_quit()
-      expect progress(slipped.state) >= progress(before.state)
-    }
-  })
-}
-
-test "q asks just when there's a game to lose, and asking changes nothing" (seed: Int) {
-  set_time_limit(120s)
-  var rng = random.new(seed)
-  at_every_moment(seed, (terminal, referee) => {
-    if referee.has_game_to_lose() and rng.below(10) > 0 { return }
-    var before = terminal.after(["", "?"][rng.below(2)])
-    var asked = before.after("q")
-    expect asked.session.has_quit() != referee.has_game_to_lose()
-    if asked.session.has_quit() { return }
-
-    question = with_question(before.screen())
-    expect asked.screen() == question and asked.after("y").session.has_quit()
-    for key in "1234cshCSH \r?qQ".chars { expect asked.press("{key}") == question }
-    expect asked.wait(1h) == question and not asked.session.has_quit()
-    expect asked.press(["n", "\x1b"][rng.below(2)]) == before.screen()
-    expect asked.state.display() == before.state.display()
-  })
-}
-
 test "each letter that a screen listens for does the same as a capital" (seed: Int) {
   set_time_limit(120s)
   var rng = random.new(seed)
@@ -449,9 +296,6 @@ test "each letter that a screen listens for does the same as a capital" (seed: I
     }
   })
 }
-
-// How far the game has got: the round, and then the pieces on its track.
-fn progress(state: App) -> (Int, Int) { (state.display().round, state.display().seen.track.size) }
 
 test "the longest names fit beside sixteen pieces, and a person with no cards presses s too" {
   var table = sit_down(example_deal, players.parse("Al,Alf,Margaret,Jennifer"))
@@ -488,18 +332,6 @@ test "You and the computers have to challenge too, and the longest verdict fits"
   var table = sit_down(seed, seated)
   table.play_to_end()
   expect table.transcript.contains(verdict)
-}
-
-test "n waits until every person is out, and the computers then play on" {
-  var table = sit_down(big_loops, players.parse("Ann,Bob,Max,Zed"))
-  table.play_until_n_is_allowed("n\rsc4 ")
-  expect not table.referee.is_over()
-  table.press("\r")
-  while not table.referee.is_over() {
-    expect table.terminal.screen().contains("Only computers are left, and they play on.")
-    table.press("s1c")
-    table.follow_advice()
-  }
 }
 
 // Returns the track of each round, for people who follow the referee's advice.

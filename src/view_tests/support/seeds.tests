@@ -1,5 +1,5 @@
-// The seeds that several tests rest on. If the deal or the computers' play changes, look for others
-// that fit these descriptions.
+// The seeds and positions that several tests rest on. If the deal or the computers' play changes,
+// look for others that fit these descriptions.
 import /src/players
 import ./terminal { Terminal, start }
 
@@ -25,3 +25,15 @@ pub const out_with_no_cards = 39
 pub const eventful_win = 173
 
 pub fn four_people() -> Terminal { start(example_deal, players.parse("Ann,Bob,Cleo,Dmitri")) }
+
+// Returns the game that these keys lead to, with _ for Space and E for Enter.
+pub fn replay(seed: Int, keys: Str) -> Terminal {
+  var terminal = start(seed)
+  _ = terminal.press(keys.replace("_", " ").replace("E", "\r"))
+  terminal
+}
+
+// In round 10 you're out, and it's Max's turn, with hill 6, hill 8 and loop 5.
+pub fn max_and_ada() -> Terminal {
+  replay(8797, "2____E_1____E_2___E__3__E4___1___E__c_E1___c_E_______E_______E___")
+}
