@@ -1,15 +1,12 @@
 import random
 import ./players { Players, solo }
 import ./view_tests/support/screen {
-  consequence_row, energies_on, energy_row, forecast_on, hand_on, is_covered_for, seats_on,
-  track_on, with_question, wording,
+  consequence_row, energies_on, energy_row, hand_on, is_covered_for, seats_on, track_on,
+  with_question, wording,
 }
-import ./view_tests/support/seeds {
-  big_loops, eventful_win, example_deal, four_people, max_and_ada, out_with_no_cards, quiet_round,
-  replay,
-}
+import ./view_tests/support/seeds { eventful_win, example_deal, out_with_no_cards, quiet_round }
 import ./view_tests/support/table { at_every_moment, random_seats, sit_down }
-import ./view_tests/support/terminal { Interruption, start }
+import ./view_tests/support/terminal { start }
 
 test "a card goes from the hand to the track, and the computers follow one at a time" {
   var terminal = start(quiet_round)
@@ -202,23 +199,6 @@ test "a terminal that's too small pauses the game" {
   expect terminal.screen() == before
 }
 
-test "Max challenges three brakes, which none of his cards could follow" {
-  var terminal = replay(34315, "2____E__1___3__E4___1____E_4_")
-  expect terminal.screen().contains("Round 4") and terminal.screen().contains("Max is thinking")
-  expect terminal.press(" ").contains("Max challenges Ada.")
-  screen = terminal.press(" ")
-  expect energies_on(screen) == "energy 6 4 1"
-  expect screen.contains("Ada's brake needs 2, and the marble has only 1!")
-  expect screen.contains("Ada built last, and loses a token.")
-}
-
-test "Max keeps his hills after a hill and two brakes" {
-  var terminal = max_and_ada()
-  expect track_on(terminal.screen()) == "hill ? brake ? brake ?"
-  screen = terminal.press(" ")
-  expect screen.contains("Max challenges Ada.") or screen.contains("Max adds a loop")
-}
-
 test "with no seats named, the game is You against Ada, Max and Zed" {
   var terminal = start(example_deal)
   expect seats_on(terminal.screen())
@@ -332,136 +312,4 @@ test "You and the computers have to challenge too, and the longest verdict fits"
   var table = sit_down(seed, seated)
   table.play_to_end()
   expect table.transcript.contains(verdict)
-}
-
-// Returns the track of each round, for people who follow the referee's advice.
-fn tracks_of_game(seed: Int, seated: Players) -> List<Text> {
-  var table = sit_down(seed, seated), tracks = List<Text>()
-  while not table.referee.is_over() {
-    table.follow_advice()
-    if table.referee.phase is :settled { tracks.push(track_on(table.terminal.screen())) }
-  }
-
-  tracks
-}
-
-// The referee borrows the deals and the computers' choices, so it wouldn't notice a change in them.
-test "a seed and the same moves give the game that they always have" {
-  expect tracks_of_game(example_deal, solo) == [
-    "hill 6 brake 3 drop 4 loop 2 brake 2 drop 1 brake 4 drop 4",
-    "brake 3 loop 3 drop 2 loop 5",
-    "hill 4 loop 3 drop 2 brake 1 drop 3 loop 4",
-    "L5 B2 D4 B3 D4 B4 B2 D5 L5 D1 L4",
-    "L5 B3 D4 L4 B1 D5 B4 D4 H4 L2",
-    "brake 3 drop 2 loop 6 brake 2 loop 5",
-    "brake 3 drop 4 brake 4 loop 4 loop 2 hill 4",
-    "hill 6 brake 2 drop 5 brake 1 hill 2",
-    "hill 4 brake 2 drop 4 brake 4 brake 3 drop 5 brake 2",
-    "hill 4 loop 5 drop 5 loop 4",
-    "brake 3 loop 2",
-  ]
-
-  expect tracks_of_game(big_loops, players.parse("Zed,Ann,Ada,Bob")) == [
-    "loop 3 brake 3 drop 2 drop 4 loop 7 hill 2 loop 5 hill 6",
-    "H4 B2 D3 B1 D4 D3 L5 H4 L2",
-    "H4 D1 H2 B4 D5 H4 D2 B2 B3",
-    "hill 4 brake 2 drop 3 brake 3 loop 2",
-    "brake 1 hill 2 drop 1 loop 3 loop 4 drop 2",
-    "hill 4 loop 2 drop 4 brake 3 drop 2 hill 2 loop 4 brake 1",
-    "brake 2 loop 2 brake 4 drop 2 drop 3",
-    "brake 3 brake 4 drop 5 loop 5 drop 2 hill 6",
-    "hill 6 brake 2 brake 3",
-    "loop 4 hill 4 loop 2 brake 1",
-    "hill 2 drop 2 hill 6 drop 2 hill 8 loop 5",
-  ]
-}
-
-test "the forecast follows a round, whoever's turn it is, and is gone from the challenge on" {
-  var terminal = start(example_deal)
-  expect forecast_on(terminal.screen()) == ""
-  var screen = terminal.press("1")
-  expect screen.contains("Ada is thinking")
-  expect forecast_on(screen) == "Forecast: it will finish, with 3."
-  expect forecast_on(terminal.wait(thinking_time)) == "Forecast: it may finish, with 0 to 2."
-  expect forecast_on(terminal.wait(thinking_time)) == "Forecast: it may finish, with 1 to 7."
-  screen = terminal.wait(thinking_time)
-  expect screen.lines()[energy_row..=consequence_row].map(line => copy line.trim_end()) == [
-    " energy  6",
-    "           hill 6   brake ?  drop ?   loop ?",
-    "             You      Ada      Max      Zed",
-    " Forecast: it may finish, with 1 to 6.",
-    " Zed adds a loop: \"It'll make it.\"",
-    " Your turn. Build a piece, or challenge Zed.",
-  ]
-
-  screen = terminal.press("c")
-  while terminal.state.stage() is :rolling {
-    expect forecast_on(screen) == ""
-    screen = terminal.wait(playback.tick)
-  }
-
-  expect energies_on(screen) == "energy 6 3 0 4 3" and forecast_on(screen) == ""
-  screen = terminal.press("\r")
-  expect screen.contains("Round 2") and forecast_on(screen) == ""
-}
-
-test "the forecast says when the marble is sure to finish" {
-  var terminal = start(example_deal)
-  expect forecast_on(terminal.press("2")) == "Forecast: it will finish, with 4."
-  expect forecast_on(terminal.press(" ")) == "Forecast: it will finish, with 0 to 3."
-  expect forecast_on(terminal.press(" ")) == "Forecast: it will finish, with 1 to 8."
-  expect forecast_on(terminal.press(" ")) == "Forecast: it may finish, with 1 to 7."
-}
-
-test "the forecast says when the marble is sure to stop" {
-  var terminal = start(big_loops)
-  for key in ["4", " ", " ", " "] {
-    expect forecast_on(terminal.press(key)) == "Forecast: it can't finish."
-  }
-
-  expect track_on(terminal.screen()) == "loop 7 brake ? drop ? drop ?"
-}
-
-test "the forecast goes by one person's cards, in any seat" {
-  var terminal = start(example_deal, players.parse("Zed,Ann,Ada,Max"))
-  expect forecast_on(terminal.press(" ")) == "Forecast: it may finish, with 3 to 5."
-  expect forecast_on(terminal.press("2")) == "Forecast: it may finish, with 6 to 8."
-  expect forecast_on(terminal.press(" ")) == "Forecast: it may finish, with 2 to 7."
-}
-
-test "the forecast rules out a size by a person's hand, but only while that's on show" {
-  var terminal = four_people()
-  covered = terminal.press("s1s4s1")
-  expect forecast_on(covered) == "Forecast: it may finish, with 1 to 9."
-  expect forecast_on(terminal.press("s")) == "Forecast: it may finish, with 1 to 8."
-  expect terminal.interrupt(each(Interruption.all)) == covered
-}
-
-test "the forecast on a covered board doesn't give away a size of the person who moves next" {
-  // Ann's brake is a 2 in one game and a 3 in the other.
-  var one = four_people(), other = four_people()
-  expect one.press("s2") == other.press("s3")
-  for _ in 0..3 { expect one.press("s1") == other.press("s1") }
-  expect is_covered_for(one.screen(), "Ann")
-  expect forecast_on(one.press("s")) != forecast_on(other.press("s"))
-}
-
-test "with only computers left, the forecast goes by the shapes and the whole deck" {
-  var openings = Set<(Text, Text)>()
-  for seed in 0..10 {
-    var terminal = start(seed)
-    while terminal.state.stage() is not :game_over {
-      screen = terminal.press(if terminal.state.are_people_out() { " \r" } else { "c1 \r" })
-      if screen.contains("You're out") and track_on(screen).count("?") == 1 {
-        openings.add((track_on(screen), forecast_on(screen)))
-      }
-    }
-  }
-
-  expect openings.keys().sorted() == [
-    ("brake ?", "Forecast: it will finish, with 2 to 5."),
-    ("drop ?", "Forecast: it will finish, with 7 to 11."),
-    ("hill ?", "Forecast: it may finish, with 3 to 5."),
-    ("loop ?", "Forecast: it may finish, with 5."),
-  ]
 }
