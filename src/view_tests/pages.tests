@@ -2,7 +2,7 @@
 import /src/app { App }
 import /src/players { solo }
 import ./support/screen { wording }
-import ./support/seeds { quiet_round }
+import ./support/seeds { example_deal, quiet_round }
 import ./support/terminal { start }
 
 test "the rules page gives the rules that are played" {
@@ -30,6 +30,24 @@ test "the rules come first, and reading them again pauses the game" {
   expect terminal.press("?").contains("needs its size, and takes just 1")
   _ = terminal.wait(1h)
   expect terminal.press(each("?", " ", "\r", "\x1b")) == before
+}
+
+// Returns each row that has anything on it, with its number, as if moved right and down this far.
+fn moved(screen: Str, right: Size, down: Size) -> List<(Int, Text)> {
+  var rows = List<(Int, Text)>()
+  for row, line in screen.lines() {
+    if not line.is_blank() { rows.push((row + down, " ".repeat(right) + line.trim_end())) }
+  }
+
+  rows
+}
+
+test "the board and the rules are in the middle of a large terminal" {
+  (size, right, down) = each(((100, 30), 10, 3), ((83, 27), 1, 1), ((81, 25), 0, 0))
+  var terminal = start(example_deal)
+  smallest = terminal.press(each("", "2   ", "?"))
+  terminal.session.resize(size)
+  expect moved(terminal.screen(), 0, 0) == moved(smallest, right, down)
 }
 
 test "a terminal that's too small pauses the game" {

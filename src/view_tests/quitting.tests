@@ -79,6 +79,15 @@ test "the game is paused while q asks, and n or Esc plays on" {
   expect energies_on(terminal.press("c ")) == "energy 6 3 0 4 3"
 }
 
+test "after the question, a computer gets its full time to think again" {
+  var terminal = start(example_deal)
+  _ = terminal.press("1")
+  _ = terminal.wait(1s)
+  _ = terminal.press("qn")
+  expect terminal.wait(1299ms).contains("Ada is thinking")
+  expect terminal.wait(1ms).contains("Ada adds a brake")
+}
+
 test "the marble waits while q asks, and then goes on from where it was" {
   var terminal = start(example_deal)
   _ = terminal.press("1   c")

@@ -1,10 +1,11 @@
 // Taking turns to build, and the keys that do it.
 import random
+import /src/playback
 import /src/players
 import ./support/screen {
-  energies_on, hand_on, is_covered_for, seats_on, track_on, with_question, wording,
+  energies_on, forecast_on, hand_on, is_covered_for, seats_on, track_on, with_question, wording,
 }
-import ./support/seeds { example_deal, quiet_round }
+import ./support/seeds { example_deal, four_people, quiet_round }
 import ./support/table { at_every_moment, sit_down }
 import ./support/terminal { start, thinking_time }
 
@@ -16,6 +17,21 @@ test "with no seats named, the game is You against Ada, Max and Zed" {
   expect track_on(terminal.press("1   ")) == "hill 6 brake ? drop ? loop ?"
   screen = terminal.press("c ")
   expect energies_on(screen) == "energy 6 3 0 4 3"
+  expect screen.contains("You doubted it, and lose a token.")
+}
+
+test "the README's example runs as it's shown" {
+  var terminal = start(example_deal)
+  var screen = terminal.press("2")
+  for _ in 0..3 { screen = terminal.wait(thinking_time) }
+  expect track_on(screen) == "brake 2 brake ? drop ? loop ?"
+  expect forecast_on(screen) == "Forecast: it may finish, with 1 to 7."
+
+  screen = terminal.press("c")
+  while terminal.state.stage() is :rolling { screen = terminal.wait(playback.tick) }
+  expect track_on(screen) == "brake 2 brake 3 drop 4 loop 2"
+  expect energies_on(screen) == "energy 6 4 1 5 4"
+  expect screen.contains("The marble makes it, with 4 to spare!")
   expect screen.contains("You doubted it, and lose a token.")
 }
 
@@ -33,8 +49,17 @@ test "the cards are dimmed while they can't be played" {
   var terminal = start(quiet_round)
   is_your_turn = each(true, false)
   _ = terminal.press(if is_your_turn { "1   " } else { "1  " })
-  borders = terminal.frame().runs().flat_map(row => row).filter(run => run.text.contains("╭"))
+  borders = terminal.runs().filter(run => run.text.contains("╭"))
   expect not borders.is_empty() and borders.all(run => run.style.dim != is_your_turn)
+}
+
+test "a hand's borders have its seat's color, as the name does" {
+  var terminal = four_people()
+  _ = terminal.press("s1s")
+  expect terminal.colors_of("Bob ")[0] == :yellow
+  borders = terminal.runs().filter(run => run.text.chars.any(char => char is '╭' | '│' | '╰'))
+  expect borders.sum(run => run.text.count("╭")) == 4
+  expect borders.all(run => run.style.color == :yellow)
 }
 
 test "keys that aren't a move just now do nothing" {

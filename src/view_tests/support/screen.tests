@@ -37,8 +37,17 @@ pub fn track_on(screen: Str) -> Text { wording_of_row(screen, label_row) }
 
 pub fn forecast_on(screen: Str) -> Text { screen.lines()[forecast_row].trim() }
 
+// Returns the second line of the commentary.
+pub fn consequence_on(screen: Str) -> Text { screen.lines()[consequence_row].trim() }
+
 // Returns the cards that are on show, such as "hill 6 brake 2".
 pub fn hand_on(screen: Str) -> Text { wording_of_row(screen, card_row) }
+
+pub fn marble_column(screen: Str) -> Int {
+  [column] = screen.lines().filter_map(line => line.char_list().find('●'))
+    else panic("there isn't just one marble")
+  column
+}
 
 pub fn is_covered_for(screen: Str, name: Str) -> Bool {
   screen.contains("{name}'s turn. Everyone else look away, then {name} presses s.")

@@ -1,6 +1,6 @@
 // Runs the view with no real terminal. Time is simulated, so waiting takes no time.
 import extra/term_ui as ui
-import extra/tui { Frame }
+import extra/tui { Color, Frame, Run }
 import /src/app { App }
 import /src/players { Players, solo }
 import /src/view
@@ -24,10 +24,17 @@ pub fn Terminal.frame(edit self) -> Frame {
 
 pub fn Terminal.screen(edit self) -> Text { @frame().text() }
 
+// Returns each stretch of text that has one style.
+pub fn Terminal.runs(edit self) -> List<Run> { @frame().runs().flat_map(row => row) }
+
 // Returns the texts that stand out in reverse colors.
 pub fn Terminal.highlights(edit self) -> List<Text> {
-  runs = @frame().runs().flat_map(row => row)
-  runs.filter(run => run.style.reverse).map(run => copy run.text.trim())
+  @runs().filter(run => run.style.reverse).map(run => copy run.text.trim())
+}
+
+// Returns the color of each run that contains this text, from the top of the screen down.
+pub fn Terminal.colors_of(edit self, text: Str) -> List<Color> {
+  @runs().filter(run => run.text.contains(text)).map(run => run.style.color)
 }
 
 pub fn Terminal.press(edit self, keys: Str) -> Text {
