@@ -1,4 +1,5 @@
-// The state of the interface, and what the user and the passing of time can do to it.
+// The state of the interface, and what the people at the keyboard and the passing of time can do to
+// it.
 import ./computer { Move }
 import ./display { Display, Stage }
 import ./forecast { comes_true }
@@ -8,7 +9,7 @@ import ./players { Players, people_in }
 import ./seats { Seat, has_paid, seat_count, starting_tokens }
 import ./sight { Sight }
 
-// After a challenge, the old round stays on the screen until the user moves on to `next`.
+// After a challenge, the old round stays on the screen until someone moves on to `next`.
 data Reveal { showdown: Showdown, next: Game, ticks: Size = 0 }
 
 fn Reveal.has_ended(self) -> Bool { @ticks >= playback.duration(@showdown) }
@@ -39,7 +40,7 @@ pub type App {
   // Until the next round, a piece that's on the track stays as it was built.
   claim every method except [start_new_game, start_next_round] { keeps_track(old @game, @game) }
   // Nothing else makes a move for anyone, or takes one back.
-  claim every method except [play_human, hurry, play, start_next_round, start_new_game] {
+  claim every method except [play_as_person, hurry, play, start_next_round, start_new_game] {
     @game == old @game and @reveal?.showdown == (old @reveal)?.showdown
   }
   // Nobody changes seats, even for a new game.
@@ -150,8 +151,9 @@ fn is_legal(current: Game, move: Move) -> Bool {
   }
 }
 
-// A move that isn't allowed now is ignored, since it's only a stray key.
-pub fn App.play_human(edit self, move: Move) {
+// Makes a move for the person whose turn it is. One that isn't allowed now is ignored, since it's
+// only a stray key.
+pub fn App.play_as_person(edit self, move: Move) {
   claim never panics
   claim terminates
   spec was_allowed = (old self).is_allowed(move)
@@ -177,14 +179,14 @@ spec fn has_built(seat: Seat, before: Sight, card: Int, after: Sight) -> Bool {
     and built.size == some(before.hand[card].size)
 }
 
-// Ends whatever wait the user is watching.
+// Ends the wait for a computer's move, or for the marble.
 pub fn App.hurry(edit self) {
   claim never panics
   claim terminates
   claim if (old self).stage() is :computer_turn | :rolling {
     steps_left(self) < steps_left(old self)
   } else {
-    // It never moves for the user.
+    // It never moves for a person.
     @game == old @game and @stage() == (old self).stage()
   }
 

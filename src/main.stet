@@ -1,6 +1,6 @@
 // never-clear
 //
-// Plays It'll Never Clear the Loop on the terminal until the user quits.
+// Plays It'll Never Clear the Loop on the terminal until someone quits.
 import cli
 import io
 import screen_io { ScreenIo }

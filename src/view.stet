@@ -80,10 +80,10 @@ fn is_letter_pressed(letter: Char) -> Bool {
 
 fn handle_keys(edit state: App) {
   for card in 0..hand_size {
-    if ui.is_pressed(:char(Char('1' + u8(card)))) { state.play_human(:build(card)) }
+    if ui.is_pressed(:char(Char('1' + u8(card)))) { state.play_as_person(:build(card)) }
   }
 
-  if is_letter_pressed('c') { state.play_human(:challenge) }
+  if is_letter_pressed('c') { state.play_as_person(:challenge) }
 
   // These are different keys, since the game can't tell who pressed one.
   if is_letter_pressed('s') { state.uncover() }
