@@ -9,6 +9,8 @@ import ./players { Players, people_in }
 import ./seats { Seat, has_paid, seat_count, starting_tokens }
 import ./sight { Sight }
 
+part covering
+
 // After a challenge, the old round stays on the screen until someone moves on to `next`.
 data Reveal { showdown: Showdown, next: Game, ticks: Size = 0 }
 
@@ -21,7 +23,7 @@ pub type App {
   game: Game,
   reveal: Reveal? = none,
   // In a covered round, the person whose turn it is has asked to see their cards.
-  is_uncovered: Bool = false,
+  is_looking: Bool = false,
   pub readonly is_reading_rules: Bool = true,
   pub readonly is_asking_to_quit: Bool = false,
 }
@@ -29,11 +31,11 @@ pub type App {
   claim not @game.is_over()
   // What's turned over is what was on the table, and the next round starts from its verdict.
   claim if @reveal is some(shown) { is_settled(@game, shown.showdown, shown.next) }
-  // The board is never left uncovered for a computer's turn or a challenge.
-  claim if @is_uncovered { @reveal is none and @players[@game.turn].is_person() }
-  // Only a request uncovers it, and that doesn't carry over to the next turn.
-  claim every method except [uncover] {
-    if @is_uncovered { old @is_uncovered and @game == old @game }
+  // Nobody is left looking at their cards in a computer's turn or a challenge.
+  claim if @is_looking { @reveal is none and @players[@game.turn].is_person() }
+  // Only a request shows them, and that doesn't carry over to the next turn.
+  claim every method except [show_cards] {
+    if @is_looking { old @is_looking and @game == old @game }
   }
   // The score on the screen changes only when the marble comes to rest.
   claim every method except [start_new_game] { keeps_score((old self).display(), @display()) }
@@ -66,7 +68,7 @@ spec fn keeps_score(before: Display, after: Display) -> Bool {
 }
 
 pub fn App.new(seed: Int, players: Players) -> App {
-  claim result.players == players and not result.is_uncovered
+  claim result.players == players and not result.is_looking
 
   App { seed, players, game: Game.new(seed) }
 }
@@ -85,25 +87,16 @@ pub fn App.stage(self) -> Stage {
 fn App.turn_stage(self) -> Stage {
   if not @players[@game.turn].is_person() {
     :computer_turn
-  } else if @is_covered_round() and not @is_uncovered {
+  } else if @is_covered_round() and not @is_looking {
     :handover
   } else {
     :person_turn
   }
 }
 
-// This goes by the round that's on the screen, so a verdict that puts someone out uncovers nothing.
-fn App.is_covered_round(self) -> Bool { people_in(@players, @game.tokens).size >= 2 }
-
 // The game whose tokens and bluffs are on display, which mustn't spoil a run that's still going.
 fn App.scored_game(self) -> read Game {
   if @reveal is some(shown) and shown.has_ended() { shown.next } else { @game }
-}
-
-// The person whose hand and sizes are on show.
-fn App.viewer(self) -> Seat? {
-  if not @is_covered_round() { return people_in(@players, @game.tokens).first() }
-  if @is_uncovered { @game.turn } else { none }
 }
 
 pub fn App.display(self) -> Display {
@@ -222,31 +215,10 @@ pub fn App.start_next_round(edit self) {
   if @stage() is :verdict and @reveal.take() is some(shown) { @game = shown.next }
 }
 
-pub fn App.uncover(edit self) {
-  claim never panics
-  claim if (old self).stage() is :handover { @stage() is :person_turn } else { self == old self }
-
-  if @stage() is :handover { @is_uncovered = true }
-}
-
-pub fn App.can_cover(self) -> Bool { @is_covered_round() and @stage() is :person_turn }
-
-pub fn App.cover(edit self) {
-  claim never panics
-  claim not @is_uncovered
-  claim if (old self).can_cover() {
-    @stage() is :handover
-  } else {
-    @display() == (old self).display()
-  }
-
-  @is_uncovered = false
-}
-
 pub fn App.open_rules(edit self) {
-  claim not @is_uncovered
+  claim not @is_looking
 
-  @cover()
+  @hide_cards()
   @is_reading_rules = true
 }
 
@@ -281,7 +253,7 @@ fn App.computer_move(self) -> Move {
 fn App.play(edit self, move: Move) {
   proved require @reveal is none and is_legal(@game, move)
 
-  @cover()
+  @hide_cards()
   match move {
     :build(card) => @game.build(card)
     :challenge => {
@@ -293,7 +265,7 @@ fn App.play(edit self, move: Move) {
 }
 
 // With the claims on `steps_left`, this says that each stage has a way on, until there's a winner.
-// A handover's is `uncover`.
+// A handover's is `show_cards`.
 pub proof fn the_game_goes_on(state: App) {
   claim if state.stage() is :person_turn {
     state.is_allowed(:build(0)) or state.is_allowed(:challenge)
@@ -304,25 +276,6 @@ pub proof fn the_game_goes_on(state: App) {
     == (state.reveal is none and not is_playing(state, state.game.turn))
   claim (state.stage() is :game_over) == (seats.winner(state.display().tokens) is not none)
   claim 1 <= state.display().round <= 11
-}
-
-// What a friend who looks at the screen mustn't learn, and mustn't be able to do.
-pub proof fn friends_never_peek(state: App, one: Seat, other: Seat, move: Move) {
-  require one != other and is_playing(state, one) and is_playing(state, other)
-
-  spec shown = state.display()
-  claim if state.is_uncovered {
-    is_playing(state, shown.turn) and shown.viewer == some(shown.turn) and shown.showdown is none
-  } else {
-    shown.viewer is none
-      and shown.seen.hand.is_empty()
-      and every built in shown.seen.track { built.size is none }
-      and not state.is_allowed(move)
-  }
-
-  // Whoever has the turn can get at their cards, and nobody else can.
-  claim (shown.stage is :handover or state.can_cover())
-    == (shown.showdown is none and is_playing(state, shown.turn))
 }
 
 // If the track is challenged, the marble does what the line said, whoever's cards were on show.
@@ -336,14 +289,6 @@ pub proof fn the_forecast_is_never_wrong(state: App, showdown: Showdown, next: G
 
   game.no_piece_is_ruled_out(state.game, state.viewer())
   forecast.covers_every_run(state.display().seen, state.game.pieces(), showdown.joints)
-}
-
-// With one person in, the screen is theirs and s and h do nothing. With none, it's nobody's.
-pub proof fn one_person_needs_no_cover(state: App, seat: Seat) {
-  require every other in 0..seat_count { other == seat or not is_playing(state, other) }
-
-  claim state.display().viewer == if is_playing(state, seat) { some(seat) } else { none }
-  claim state.stage() is not :handover and not state.can_cover()
 }
 
 // A person sits here, and was in when the round on the screen began.
@@ -371,7 +316,7 @@ pub fn computers_never_peek(edit one: App, edit other: App) -> Bool {
 // The screen is given the same answers in any two games that look alike to its viewer. A
 // challenge adds what it turned up, but not the cards that were never built or the next deal.
 pub proof fn screen_never_peeks(one: App, other: App, move: Move) {
-  require one.players == other.players and one.is_uncovered == other.is_uncovered
+  require one.players == other.players and one.is_looking == other.is_looking
   require look_alike(one.game, other.game, one.viewer())
   require one.game.turn == other.game.turn and one.game.tokens == other.game.tokens
   require one.game.cards_held() == other.game.cards_held()
@@ -379,7 +324,7 @@ pub proof fn screen_never_peeks(one: App, other: App, move: Move) {
 
   claim one.display() == other.display()
   claim one.is_allowed(move) == other.is_allowed(move)
-  claim one.can_cover() == other.can_cover()
+  claim one.can_hide_cards() == other.can_hide_cards()
   claim one.are_people_out() == other.are_people_out()
 
   // The viewer's sight is the only part of a Display that has a card or a size before a challenge.

@@ -5,7 +5,7 @@ import ./players { Players }
 import ./seats { Seat, Tokens }
 import ./sight { Histories, Sight }
 
-// In a handover it's a person's turn, but they haven't uncovered their cards yet.
+// In a handover it's a person's turn, but their cards aren't on show yet. See covering.stet.
 pub type Stage = handover | person_turn | computer_turn | rolling | verdict | game_over
 
 pub data Display {

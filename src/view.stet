@@ -19,7 +19,7 @@ pub fn show(edit state: App) {
   ui.with_size((columns, rows) => {
     if columns < board.columns or rows < screen_rows {
       // A resize has no handler, but covering the board on every pass is the same as doing it once.
-      state.cover()
+      state.hide_cards()
       return ask_for_room()
     }
 
@@ -86,8 +86,8 @@ fn handle_keys(edit state: App) {
   if is_letter_pressed('c') { state.play_as_person(:challenge) }
 
   // These are different keys, since the game can't tell who pressed one.
-  if is_letter_pressed('s') { state.uncover() }
-  if is_letter_pressed('h') { state.cover() }
+  if is_letter_pressed('s') { state.show_cards() }
+  if is_letter_pressed('h') { state.hide_cards() }
 
   // These are different keys, so that an impatient player can't skip a verdict.
   if ui.is_pressed(:char(' ')) { state.hurry() }
@@ -130,7 +130,7 @@ fn key_hints(state: App) -> List<Text> {
 
   if state.is_allowed(:challenge) { hints.push("[c] challenge") }
   if state.stage() is :handover { hints.push("[s] show cards") }
-  if state.can_cover() { hints.push("[h] hide cards") }
+  if state.can_hide_cards() { hints.push("[h] hide cards") }
   if state.stage() is :computer_turn | :rolling { hints.push("[space] hurry") }
   if state.stage() is :verdict { hints.push("[enter] next round") }
   if can_start_again(state) { hints.push("[n] new game") }
