@@ -9,7 +9,7 @@ import ./players { Players, people_in }
 import ./seats { Seat, has_paid, seat_count, starting_tokens }
 import ./sight { Sight }
 
-part covering
+part covering, leaving
 
 // After a challenge, the old round stays on the screen until someone moves on to `next`.
 data Reveal { showdown: Showdown, next: Game, ticks: Size = 0 }
@@ -94,6 +94,9 @@ fn App.turn_stage(self) -> Stage {
   }
 }
 
+// Each round costs one token.
+fn App.round(self) -> Int { seat_count * starting_tokens - @game.tokens.sum() + 1 }
+
 // The game whose tokens and bluffs are on display, which mustn't spoil a run that's still going.
 fn App.scored_game(self) -> read Game {
   if @reveal is some(shown) and shown.has_ended() { shown.next } else { @game }
@@ -111,20 +114,18 @@ pub fn App.display(self) -> Display {
   Display {
     players: @players,
     stage: @stage(),
-    round: seat_count * starting_tokens - @game.tokens.sum() + 1,
+    round: @round(),
     turn: @game.turn,
     viewer: @viewer(),
     seen: @game.seen_by(@viewer()),
     cards_held: @game.cards_held(),
-    is_watching: people_in(@players, @game.tokens).is_empty(),
+    began_without_people: people_in(@players, @game.tokens).is_empty(),
     tokens: @scored_game().tokens,
     histories: @scored_game().histories,
     showdown: @reveal?.showdown,
     ticks: @reveal?.ticks else 0,
   }
 }
-
-pub fn App.are_people_out(self) -> Bool { people_in(@players, @scored_game().tokens).is_empty() }
 
 pub fn App.is_allowed(self, move: Move) -> Bool {
   spec seen = @display().seen
@@ -224,25 +225,6 @@ pub fn App.open_rules(edit self) {
 
 pub fn App.close_rules(edit self) { @is_reading_rules = false }
 
-pub fn App.ask_to_quit(edit self) {
-  // The question changes nothing in the game, and shows nothing that was hidden.
-  claim self == App { ..old self, is_asking_to_quit: true }
-  claim @display() == (old self).display()
-
-  @is_asking_to_quit = true
-}
-
-pub fn App.play_on(edit self) {
-  claim self == App { ..old self, is_asking_to_quit: false }
-  claim @display() == (old self).display()
-
-  @is_asking_to_quit = false
-}
-
-pub fn App.start_new_game(edit self) {
-  self = App { ..App.new(@seed +% 1, @players), is_reading_rules: false }
-}
-
 fn App.computer_move(self) -> Move {
   claim is_legal(@game, result)
 
@@ -325,7 +307,7 @@ pub proof fn screen_never_peeks(one: App, other: App, move: Move) {
   claim one.display() == other.display()
   claim one.is_allowed(move) == other.is_allowed(move)
   claim one.can_hide_cards() == other.can_hide_cards()
-  claim one.are_people_out() == other.are_people_out()
+  claim one.stakes() == other.stakes()
 
   // The viewer's sight is the only part of a Display that has a card or a size before a challenge.
   game.nobody_peeks(one.game, other.game, one.viewer())

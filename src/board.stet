@@ -44,7 +44,7 @@ pub fn draw(edit frame: Frame, shown: Display) {
   frame.put(1, commentary_row + 1, consequence, bold)
 
   frame.put(1, deck_row, "Sizes: {Shape.all.map(size_range).join(", ")}", dim)
-  if shown.is_watching {
+  if shown.began_without_people {
     frame.put(1, hand_row + 1, words.watching(shown.players), dim)
   }
 

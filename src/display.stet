@@ -18,8 +18,9 @@ pub data Display {
   // Their hand, and the track as they saw it before any challenge.
   seen: Sight,
   cards_held: List<Size>,
-  // Every person was out when this round began.
-  is_watching: Bool,
+  // Every person was out when this round began. It's still false in the verdict that puts the last
+  // one out, since the notice that it calls for goes where their hand may still be showing.
+  began_without_people: Bool,
   // The score doesn't change until the marble has come to rest.
   tokens: Tokens,
   histories: Histories,

@@ -93,7 +93,7 @@ fn handle_keys(edit state: App) {
   if ui.is_pressed(:char(' ')) { state.hurry() }
   if ui.is_pressed(:enter) { state.start_next_round() }
 
-  if can_start_again(state) and is_letter_pressed('n') { state.start_new_game() }
+  if state.stakes().allows_new_game and is_letter_pressed('n') { state.start_new_game() }
   if ui.is_pressed(:char('?')) { state.open_rules() }
 }
 
@@ -109,16 +109,7 @@ fn handle_timers(edit state: App) {
 
 fn handle_quitting(edit state: App) {
   if not is_letter_pressed('q') { return }
-  if has_begun(state) and not can_start_again(state) { state.ask_to_quit() } else { ui.quit() }
-}
-
-// A slip of the finger mustn't throw away a game that a person could still win.
-fn can_start_again(state: App) -> Bool { state.stage() is :game_over or state.are_people_out() }
-
-// The game's first piece has been built.
-fn has_begun(state: App) -> Bool {
-  shown = state.display()
-  shown.round > 1 or not shown.seen.track.is_empty()
+  if state.stakes().asks_before_quitting { state.ask_to_quit() } else { ui.quit() }
 }
 
 fn key_hints(state: App) -> List<Text> {
@@ -133,6 +124,6 @@ fn key_hints(state: App) -> List<Text> {
   if state.can_hide_cards() { hints.push("[h] hide cards") }
   if state.stage() is :computer_turn | :rolling { hints.push("[space] hurry") }
   if state.stage() is :verdict { hints.push("[enter] next round") }
-  if can_start_again(state) { hints.push("[n] new game") }
+  if state.stakes().allows_new_game { hints.push("[n] new game") }
   hints + ["[?] rules", "[q] quit"]
 }

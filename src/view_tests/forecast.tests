@@ -82,7 +82,8 @@ test "with only computers left, the forecast goes by the shapes and the whole de
   for seed in 0..10 {
     var terminal = start(seed)
     while terminal.state.stage() is not :game_over {
-      screen = terminal.press(if terminal.state.are_people_out() { " \r" } else { "c1 \r" })
+      screen =
+        terminal.press(if terminal.state.stakes() is :nothing_to_win { " \r" } else { "c1 \r" })
       if screen.contains("You're out") and track_on(screen).count("?") == 1 {
         openings.add((track_on(screen), forecast_on(screen)))
       }
