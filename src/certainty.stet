@@ -6,17 +6,18 @@ import ./sight { SeenPiece, Sight }
 // Swapping a card for a kinder one of its shape never stops the marble. So if any hidden cards let
 // it finish, the kindest do, and if any stop it, the harshest do.
 pub fn could_finish(seen: Sight) -> Bool {
-  try_every_order(seen.track, likeliest_to(:finish, seen)).has(:finish)
+  try_every_order(seen.track, best_cards_to(:finish, seen)).has(:finish)
 }
 
 pub fn could_stop(seen: Sight) -> Bool {
-  try_every_order(seen.track, likeliest_to(:stop, seen)).has(:stop)
+  try_every_order(seen.track, best_cards_to(:stop, seen)).has(:stop)
 }
 
 type Ending = finish | stop
 
-// Returns a card for each hidden piece, chosen from those that this player hasn't held.
-fn likeliest_to(ending: Ending, seen: Sight) -> List<Piece> {
+// Returns a card for each hidden piece: the kindest if the marble is to finish, and the harshest if
+// it's to stop. They're chosen from those that this player hasn't held.
+fn best_cards_to(ending: Ending, seen: Sight) -> List<Piece> {
   Shape.all.flat_map(shape => {
     wants_largest = (shape is :drop) == (ending is :finish)
     cards = seen.unseen_cards(shape).sorted_by(card => card.size)
@@ -39,7 +40,7 @@ fn try_every_order(track: [SeenPiece], hidden_cards: [Piece]) -> Set<Ending> {
 
     var after = Set<Guess>()
     for guess in guesses {
-      for (card, ahead) in candidates(next, guess.ahead) {
+      for (card, ahead) in ways_to_fill(next, guess.ahead) {
         if card.pass(guess.energy) is some(energy) {
           after.add(Guess { energy, ahead })
         } else {
@@ -56,7 +57,7 @@ fn try_every_order(track: [SeenPiece], hidden_cards: [Piece]) -> Set<Ending> {
 }
 
 // Returns each card that the next piece could be, with the hidden cards that it leaves.
-fn candidates(next: SeenPiece, hidden_cards: [Piece]) -> List<(Piece, List<Piece>)> {
+fn ways_to_fill(next: SeenPiece, hidden_cards: [Piece]) -> List<(Piece, List<Piece>)> {
   if next.size is some(size) {
     return [(Piece { shape: next.shape, size }, copy hidden_cards)]
   }

@@ -25,29 +25,49 @@ pub fn choose(seen: Sight, seat: Seat, temperament: Temperament) -> Move uses no
   claim if result is :build(card) { card < seen.hand.size }
   claim if result is :challenge { seen.hand.is_empty() or not seen.track.is_empty() }
 
-  // It makes a move that's sure to cost a token only if every move is.
+  // It chooses a sure loss only if every move is one.
   claim if is_sure_loss(seen, seat, result) {
     is_sure_loss(seen, seat, :challenge)
       and every card in 0..seen.hand.size { is_sure_loss(seen, seat, :build(card)) }
   }
 
-  // The odds are only estimates, so they can favor a card that has no chance. Such cards are set
+  // The odds are only estimates, so they can favor a card that's a sure loss. Such cards are set
   // aside only then, since doing it first would also change some moves that are sound.
   every_card = List.filled_by(seen.hand.size, card => Size(card))
-  favorite = go_by_odds(seen, seat, every_card, temperament)
+  favorite = choose_among(seen, seat, every_card, temperament)
   if not is_sure_loss(seen, seat, favorite) { return favorite }
 
-  hopeful = every_card.filter(card => not is_sure_loss(seen, seat, :build(card)))
+  with_a_chance = every_card.filter(card => not is_sure_loss(seen, seat, :build(card)))
   prove every card in 0..seen.hand.size {
-    every_card[card] == card and (hopeful.has(card) or is_sure_loss(seen, seat, :build(card)))
+    every_card[card] == card and (with_a_chance.has(card) or is_sure_loss(seen, seat, :build(card)))
   }
 
-  if hopeful.is_empty() and is_sure_loss(seen, seat, :challenge) { return favorite }
-  go_by_odds(seen, seat, hopeful, temperament)
+  if with_a_chance.is_empty() and is_sure_loss(seen, seat, :challenge) { return favorite }
+  choose_among(seen, seat, with_a_chance, temperament)
 }
 
-// Challenges, or builds the best of these cards, whichever seems less likely to cost a token.
-fn go_by_odds(seen: Sight, seat: Seat, cards: [Size], temperament: Temperament) -> Move {
+// These are the three kinds that README.md lists. A computer looks no further ahead than this.
+fn is_sure_loss(seen: Sight, seat: Seat, move: Move) -> Bool {
+  proved require if move is :build(card) { card < seen.hand.size }
+
+  match move {
+    // A challenge to a track that it can tell will finish, or to an empty one, which isn't allowed.
+    :challenge => seen.track.is_empty() or not could_stop(seen)
+    :build(card) => {
+      after = after_building(seen, seat, seen.hand[card])
+      if forces_challenge(after) {
+        // The round's last card, if it can tell that the marble will stop.
+        not could_finish(after)
+      } else {
+        // Any other piece, if everyone can tell that, from the shapes and the deck alone.
+        not could_finish(from_outside(after))
+      }
+    }
+  }
+}
+
+// Challenges, or builds the best of these cards.
+fn choose_among(seen: Sight, seat: Seat, cards: [Size], temperament: Temperament) -> Move {
   proved require every card in cards { card < seen.hand.size }
 
   claim match result {
@@ -59,29 +79,19 @@ fn go_by_odds(seen: Sight, seat: Seat, cards: [Size], temperament: Temperament) 
     risk_of_building(seen, seat, seen.hand[card]) - appeal(seen.hand[card], temperament)
   }) else return :challenge
 
-  if not seen.track.is_empty() and prefers_challenge(seen, seat, seen.hand[best], temperament) {
+  // What's certain comes first. The odds only count when a challenge could go either way.
+  if is_sure_loss(seen, seat, :challenge) { return :build(best) }
+  if not could_finish(seen) { return :challenge }
+  if odds_favor_challenge(seen, seat, seen.hand[best], temperament) {
     :challenge
   } else {
     :build(best)
   }
 }
 
-// A piece is a sure loss if everyone can tell that the marble will stop, or if its builder can and
-// the next player has to challenge. A computer looks no further ahead than that.
-fn is_sure_loss(seen: Sight, seat: Seat, move: Move) -> Bool {
-  proved require if move is :build(card) { card < seen.hand.size }
-
-  :build(card) = move else return seen.track.is_empty() or not could_stop(seen)
-  after = after_building(seen, seat, seen.hand[card])
-  not could_finish(if forces_challenge(after) { after } else { from_outside(after) })
-}
-
-fn prefers_challenge(seen: Sight, seat: Seat, card: Piece, temperament: Temperament) -> Bool {
+// Whether a challenge seems less likely to cost a token than building this card.
+fn odds_favor_challenge(seen: Sight, seat: Seat, card: Piece, temperament: Temperament) -> Bool {
   proved require seen.hand.has(card)
-
-  // Estimates and temperament only count when the result is in doubt.
-  if not could_stop(seen) { return false }
-  if not could_finish(seen) { return true }
 
   // A challenge loses just when the marble finishes.
   chance_to_finish(seen) < temperament.suspicion * risk_of_building(seen, seat, card)
