@@ -93,8 +93,9 @@ test "a computer acts on what's certain, on every track of three hidden pieces" 
   for card in deck.cards() { expect_no_gamble(seeing(track, [card]), 0) }
 }
 
-// The real game says what everyone would see, and whether the next player is left with a choice.
-fn is_sure_to_lose(position: Game, move: Move) -> Bool {
+// A second version of `is_sure_loss`, to check it against. The real game says what everyone would
+// see, and whether the next player is left with a choice.
+fn is_sure_loss_by_model(position: Game, move: Move) -> Bool {
   seat = position.turn
   :build(card) = move else return not endings(position.seen_by(seat)).has(:stop)
   var after = copy position
@@ -103,22 +104,22 @@ fn is_sure_to_lose(position: Game, move: Move) -> Bool {
   not endings(after.seen_by(witness)).has(:finish)
 }
 
-fn expect_no_sure_loss(seen: Sight, seat: Seat, is_hopeless: fn(Move) -> Bool) {
+fn expect_no_sure_loss(seen: Sight, seat: Seat, is_sure_loss_here: fn(Move) -> Bool) {
   var legal: List<Move> = List.filled_by(seen.hand.size, card => :build(card))
   if not seen.track.is_empty() { legal.push(:challenge) }
-  hopeless = legal.filter(move => is_hopeless(move))
-  if hopeless.is_empty() or hopeless == legal { return }
-  for move in every_choice(seen, seat) { expect not hopeless.has(move) }
+  sure_losses = legal.filter(move => is_sure_loss_here(move))
+  if sure_losses.is_empty() or sure_losses == legal { return }
+  for move in every_choice(seen, seat) { expect not sure_losses.has(move) }
 }
 
 fn expect_no_sure_loss_in_game(seed: Int) {
   for position in positions(seed) {
     seat = position.turn
-    expect_no_sure_loss(position.seen_by(seat), seat, move => is_sure_to_lose(position, move))
+    expect_no_sure_loss(position.seen_by(seat), seat, move => is_sure_loss_by_model(position, move))
   }
 }
 
-test "a computer makes a move that's sure to cost a token only if every move is" (seed: Int) {
+test "a computer chooses a sure loss only if every move is one" (seed: Int) {
   set_time_limit(120s)
   expect_no_sure_loss_in_game(seed)
 }
@@ -144,13 +145,14 @@ fn awkward_hands() -> List<List<Piece>> {
 test "a computer with awkward cards avoids a sure loss, on every track of three hidden pieces" {
   set_time_limit(120s)
   track = [hidden(each(Shape.all)), hidden(each(Shape.all)), hidden(each(Shape.all))]
-  doomed = Shape.all.filter(shape => not endings(seeing(track + [hidden(shape)])).has(:finish))
-  if doomed.is_empty() { return }
+  sure_loss_shapes =
+    Shape.all.filter(shape => not endings(seeing(track + [hidden(shape)])).has(:finish))
+  if sure_loss_shapes.is_empty() { return }
 
   for hand in awkward_hands() {
     seen = seeing(track, hand)
     expect_no_sure_loss(seen, 0, move => match move {
-      :build(card) => doomed.has(hand[card].shape)
+      :build(card) => sure_loss_shapes.has(hand[card].shape)
       :challenge => not endings(seen).has(:stop)
     })
   }
