@@ -4,7 +4,7 @@ import ./forecast { Forecast, Spread }
 import ./game { Showdown }
 import ./piece { Piece }
 import ./players { Player, Players }
-import ./seats
+import ./seats { TokenCount }
 
 // Returns what has just happened, and what follows from it.
 pub fn commentary(shown: Display) -> (Text, Text) {
@@ -13,7 +13,7 @@ pub fn commentary(shown: Display) -> (Text, Text) {
     return (accusation(shown.players, showdown), taunt(showdown))
   }
 
-  (outcome(shown.players, showdown), penalty(shown, showdown))
+  (outcome(shown.players, showdown), verdict(shown, showdown))
 }
 
 pub fn forecast_line(outlook: Forecast) -> Text {
@@ -38,14 +38,36 @@ pub fn watching(players: Players) -> Str {
   "Only computers are left, and they play on."
 }
 
-// Gives "You build" or "Ada builds".
-fn does(player: Player, verb: Str) -> Text {
-  "{player.name} {verb}{if player.is_you() { "" } else { "s" }}"
+// The words that differ between "You" and a player who has a name.
+data Grammar { whom: Str, whose: Text, their: Str, has: Str, and_so: Str, verb_ending: Str }
+
+fn grammar(player: Player) -> Grammar {
+  if player.is_you() {
+    Grammar {
+      whom: "you",
+      whose: "Your",
+      their: "your",
+      has: "have",
+      and_so: "so you",
+      verb_ending: "",
+    }
+  } else {
+    Grammar {
+      whom: player.name,
+      whose: "{player.name}'s",
+      their: "their",
+      has: "has",
+      and_so: "and",
+      verb_ending: "s",
+    }
+  }
 }
 
-fn whose(player: Player) -> Text {
-  if player.is_you() { "Your" } else { "{player.name}'s" }
-}
+// Gives "lose" or "loses".
+fn conjugate(player: Player, verb: Str) -> Text { "{verb}{grammar(player).verb_ending}" }
+
+// Gives "You add" or "Ada adds".
+fn does(player: Player, verb: Str) -> Text { "{player.name} {conjugate(player, verb)}" }
 
 fn last_move(shown: Display) -> Text {
   last = shown.seen.track.last() else return "A new track, and new hands all round."
@@ -55,26 +77,23 @@ fn last_move(shown: Display) -> Text {
 fn prompt(shown: Display) -> Text {
   player = shown.players[shown.turn]
   if shown.stage is :computer_turn { return "{player.name} is thinking..." }
+
+  words = grammar(player)
   if shown.stage is :handover {
-    return "{whose(player)} turn. Everyone else look away, then {player.name} presses s."
+    return "{words.whose} turn. Everyone else look away, then {player.name} presses s."
   }
 
-  last = shown.seen.track.last() else return "{whose(player)} turn. Build the first piece."
+  last = shown.seen.track.last() else return "{words.whose} turn. Build the first piece."
   rival = shown.players[last.builder].name
   if shown.seen.hand.is_empty() {
-    if not player.is_you() {
-      return "{player.name} has no pieces left, and must challenge {rival}."
-    }
-
-    return "You have no pieces left, so you must challenge {rival}."
+    return "{player.name} {words.has} no pieces left, {words.and_so} must challenge {rival}."
   }
 
-  "{whose(player)} turn. Build a piece, or challenge {rival}."
+  "{words.whose} turn. Build a piece, or challenge {rival}."
 }
 
 fn accusation(players: Players, showdown: Showdown) -> Text {
-  builder = players[showdown.builder]
-  accused = if builder.is_you() { "you" } else { builder.name[..] }
+  accused = grammar(players[showdown.builder]).whom
   "{does(players[showdown.challenger], "challenge")} {accused}."
 }
 
@@ -87,28 +106,26 @@ fn taunt(showdown: Showdown) -> Text {
 fn outcome(players: Players, showdown: Showdown) -> Text {
   energy = showdown.joints[showdown.joints.size - 1]
   bluff = showdown.stopper() else return "The marble makes it, with {energy} to spare!"
-  name = "{whose(players[bluff.builder])} {bluff.piece.shape.name}"
+  name = "{grammar(players[bluff.builder]).whose} {bluff.piece.shape.name}"
   "{name} needs {bluff.piece.requirement()}, and the marble has only {energy}!"
+}
+
+fn verdict(shown: Display, showdown: Showdown) -> Text {
+  winner = seats.winner(shown.tokens) else return penalty(shown, showdown)
+  "{penalty(shown, showdown)} {does(shown.players[winner], "win")} the game!"
 }
 
 fn penalty(shown: Display, showdown: Showdown) -> Text {
   loser = shown.players[showdown.loser]
-  mistake = if showdown.loser == showdown.builder {
-    "built last"
-  } else if shown.cards_held[showdown.challenger] == 0 {
-    "had to challenge"
-  } else {
-    "doubted it"
-  }
+  lost = loss(loser, shown.tokens[showdown.loser])
+  "{loser.name} {mistake(shown, showdown)}, and {conjugate(loser, "lose")} {lost}."
+}
 
-  loss = if shown.tokens[showdown.loser] > 0 {
-    "a token"
-  } else {
-    "{if loser.is_you() { "your" } else { "their" }} last token"
-  }
+fn mistake(shown: Display, showdown: Showdown) -> Str {
+  if showdown.loser == showdown.builder { return "built last" }
+  if shown.cards_held[showdown.challenger] == 0 { "had to challenge" } else { "doubted it" }
+}
 
-  verb = if loser.is_you() { "lose" } else { "loses" }
-  sentence = "{loser.name} {mistake}, and {verb} {loss}."
-  winner = seats.winner(shown.tokens) else return sentence
-  "{sentence} {does(shown.players[winner], "win")} the game!"
+fn loss(loser: Player, tokens_left: TokenCount) -> Text {
+  if tokens_left > 0 { "a token" } else { "{grammar(loser).their} last token" }
 }
