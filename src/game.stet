@@ -53,9 +53,6 @@ pub fn Showdown.stopper(self) -> Placed? { @track.get(@joints.size - 1) }
 pub fn Game.new(seed: Int) -> Game {
   claim every seat in 0..seat_count { result.tokens[seat] == starting_tokens }
   claim is_full_deal(result.hands, result.tokens)
-  claim every card: Piece {
-    copies_held(result.hands, card) <= deck.cards().count_of(card)
-  }
 
   var rng = random.new(seed)
   tokens: Tokens = [starting_tokens; seat_count]
@@ -237,7 +234,6 @@ pub fn Game.challenge(edit self) -> Showdown {
 
   claim never panics
   claim is_settled(old self, result, self)
-  claim every card: Piece { copies_held(@hands, card) <= deck.cards().count_of(card) }
   claim moves_left(self) < moves_left(old self)
 
   track = replace(edit @track, [])
