@@ -46,23 +46,27 @@ pub fn choose(seen: Sight, seat: Seat, temperament: Temperament) -> Move uses no
   choose_among(seen, seat, with_a_chance, temperament)
 }
 
-// These are the three kinds that README.md lists. A computer looks no further ahead than this.
+// README.md lists the three kinds: a challenge, the round's last card, and any other piece. A
+// computer looks no further ahead than that.
 fn is_sure_loss(seen: Sight, seat: Seat, move: Move) -> Bool {
   proved require if move is :build(card) { card < seen.hand.size }
 
   match move {
-    // A challenge to a track that it can tell will finish, or to an empty one, which isn't allowed.
-    :challenge => seen.track.is_empty() or not could_stop(seen)
-    :build(card) => {
-      after = after_building(seen, seat, seen.hand[card])
-      if forces_challenge(after) {
-        // The round's last card, if it can tell that the marble will stop.
-        not could_finish(after)
-      } else {
-        // Any other piece, if everyone can tell that, from the shapes and the deck alone.
-        not could_finish(from_outside(after))
-      }
-    }
+    :challenge => is_challenge_a_sure_loss(seen)
+    :build(card) => is_piece_a_sure_loss(after_building(seen, seat, seen.hand[card]))
+  }
+}
+
+// It can tell that the marble will finish. An empty track counts too, since it can't be challenged.
+fn is_challenge_a_sure_loss(seen: Sight) -> Bool { seen.track.is_empty() or not could_stop(seen) }
+
+fn is_piece_a_sure_loss(after: Sight) -> Bool {
+  if forces_challenge(after) {
+    // It's the round's last card, and its builder can tell that the marble will stop.
+    not could_finish(after)
+  } else {
+    // Everyone can tell that the marble will stop, from the shapes and the deck alone.
+    not could_finish(from_outside(after))
   }
 }
 
@@ -80,7 +84,7 @@ fn choose_among(seen: Sight, seat: Seat, cards: [Size], temperament: Temperament
   }) else return :challenge
 
   // What's certain comes first. The odds only count when a challenge could go either way.
-  if is_sure_loss(seen, seat, :challenge) { return :build(best) }
+  if is_challenge_a_sure_loss(seen) { return :build(best) }
   if not could_finish(seen) { return :challenge }
   if odds_favor_challenge(seen, seat, seen.hand[best], temperament) {
     :challenge
