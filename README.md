@@ -1,10 +1,20 @@
 # It'll Never Clear the Loop
 
-A bluffing game for one to four people at a terminal, with computers in the other seats. Four
-players take turns adding pieces to one marble run. Everyone sees a piece's shape, but only its
+This is a bluffing game for one to four people at a terminal, with computers in the other seats.
+Four players take turns adding pieces to one marble run. Everyone sees a piece's shape, but only its
 builder knows its size, and adding one is a claim that the marble can still finish. If you don't
 believe it, challenge the last builder. The pieces turn over, the marble runs, and whoever was wrong
 gives up one of their three tokens. The last player with a token wins.
+
+## A first round
+You need a UTF-8 terminal of at least 80 by 24. Build the game, and start it with a seed, which
+makes the deals the same every time:
+
+    stet build
+    tmp/main --seed 7
+
+The game opens on its rules. Press Enter to close them, and then 2 to build your second card, which
+is a brake of size 2. Ada, Max and Zed each add a piece, and the middle of the screen shows this:
 
 ```text
   ⢄
@@ -12,19 +22,55 @@ gives up one of their three tokens. The last player with a token wins.
     ⠈⠳⢤⣀ ● ⢰ ⢰  ⡆   ⢰ ⢰  ⡆           ⢀⠞⠁  ⠙⢆
        ⠈⠉⠉⠉⠉⠉⠉⠉⠉⠉⠉⠉⠉⠉⠉⠉⠉⠉⠉⠉⠉⠙⠒⢤⣀     ⢸     ⢸
          ┊        ┊        ┊   ⠈⠙⠢⢤⣀⣀⣀⣳⣄⣀⣀⣴⣃⣀⡀
+         ┊        ┊        ┊        ┊        ┊
+         ┊        ┊        ┊        ┊        ┊
+         ┊        ┊        ┊        ┊        ┊
  energy  6
            brake 2  brake ?  drop ?   loop ?
              You      Ada      Max      Zed
  Forecast: it may finish, with 1 to 7.
+ Zed adds a loop: "It'll make it."
+ Your turn. Build a piece, or challenge Zed.
 ```
 
-## Playing
-It needs a UTF-8 terminal of at least 80 by 24.
+Press c to challenge Zed. The sizes turn over, and the marble runs:
 
-    stet build
-    tmp/main                            # you against three computers
-    tmp/main --seed 7                   # the same deals every time
-    tmp/main --seats Ann,Ada,Bob,Zed    # two people and two computers
+```text
+ energy  6        4        1        5        4
+           brake 2  brake 3  drop 4   loop 2
+             You      Ada      Max      Zed
+
+ The marble makes it, with 4 to spare!
+ You doubted it, and lose a token.
+```
+
+Press Enter for the next round, or q and then y to quit. For a game with fresh deals, run `tmp/main`
+with no seed.
+
+## How to play
+Each round, the whole deck is shuffled, and each player who has tokens is dealt four cards. Nobody
+else sees your hand, not even its shapes, and a card that you don't build is never shown.
+
+On your turn, you either build a card onto the end of the track or challenge the last builder. An
+empty track can't be challenged. Hands aren't refilled during a round, so if you have no cards left,
+you have to challenge.
+
+The marble starts with 6 energy, and stops for good at the first piece that needs more than it has.
+With no energy left, it still rolls on to the next piece, or finishes.
+
+| Piece | Sizes | It needs | Energy |
+|-|-|-|-|
+| drop | 1 to 5 | nothing | gains its size |
+| hill | 2, 4, 6 or 8 | its size | loses half its size |
+| brake | 1 to 4 | its size | loses its size |
+| loop | 2 to 9 | its size | loses 1 |
+
+If the marble stops, the last builder loses a token, whoever's piece stopped it. If it finishes, the
+challenger does. The first seat starts the first round, and the loser starts each later one. If the
+loser is out of tokens, the next player starts.
+
+Under each name is a record such as "bluffed 1 of 5". It counts that player's hills, brakes and
+loops that the marble has reached, and the bluffs are the ones that stopped it.
 
 | Key | What it does |
 |-|-|
@@ -44,28 +90,9 @@ Nothing is saved. So from a game's first piece, until every person is out or the
 pauses the game and asks "Quit this game?". Then y quits, n or Esc plays on, and the game's other
 keys do nothing. Ctrl-C always quits at once, and so does q in a terminal that's too small.
 
-Each round deals four cards to each player. The marble starts with 6 energy, and stops for good at
-the first piece that needs more than it has.
-
-| Piece | Sizes | It needs | Energy |
-|-|-|-|-|
-| drop | 1 to 5 | nothing | gains its size |
-| hill | 2, 4, 6 or 8 | its size | loses half its size |
-| brake | 1 to 4 | its size | loses its size |
-| loop | 2 to 9 | its size | loses 1 |
-
-Ada is careful, Max likes a big piece, and Zed is quick to challenge. They all remember whose pieces
-have stopped the marble.
-
-A computer never chooses a sure loss while it has a move that isn't one. With no card used twice, a
-sure loss is any of these, and this is as far ahead as a computer looks:
-- A challenge to a track that it can tell will finish.
-- A piece after which the shapes and the deck alone show that the marble must stop, whether a person
-  or a computer is next.
-- The round's last card, which has to be challenged, if it can tell that the marble will stop.
-
 ## The forecast
-From a round's first piece until the challenge, a line under the track adds it up for you.
+From a round's first piece until the challenge, whoever's turn it is, a line between the track and
+the commentary adds up the marble's energy for you.
 
 | The line | What it means |
 |-|-|
@@ -85,10 +112,13 @@ While the board is covered, and once every person is out, it goes by the shapes 
 So in a covered round, the line becomes your own only when you press s.
 
 ## Sharing the keyboard
-`--seats` names the four players in playing order. Ada, Max and Zed, in any capitals, are the
-computers, and any other name is a person. A name is one to eight English letters, and isn't "You".
-No two may have the same first three letters, ignoring capitals. Anything else is refused, with the
-reason and exit status 2.
+To play with friends, name the four players in playing order:
+
+    tmp/main --seats Ann,Ada,Bob,Zed
+
+Ada, Max and Zed, in any capitals, are the computers, and any other name is a person. A name is one
+to eight English letters, and isn't "You". No two may have the same first three letters, ignoring
+capitals. Anything else is refused, with the reason and exit status 2.
 
 In a round that begins with two or more people still in, the board is covered: it shows no hand, and
 every size is "?" until a challenge. On your turn, everyone else looks away, and you press s to see
@@ -100,12 +130,23 @@ The game can't tell who pressed a key, so anyone who presses s on a person's tur
 It's always safe to press h, which never shows anything.
 
 In a round that begins with one person still in, nothing is covered. With none, the computers play
-on.
+on, and no sizes are shown until each challenge.
+
+## The computers
+Ada is careful, Max likes a big piece, and Zed is quick to challenge. They all remember whose pieces
+have stopped the marble, and they all challenge a track that they can tell will stop.
+
+A computer never chooses a sure loss while it has a move that isn't one. With no card used twice, a
+sure loss is any of these, and this is as far ahead as a computer looks:
+- A challenge to a track that it can tell will finish.
+- A piece after which the shapes and the deck alone show that the marble must stop, whether a person
+  or a computer is next.
+- The round's last card, which has to be challenged, if it can tell that the marble will stop.
 
 ## What's proved
-The proofs cover the game itself, up to `App` in src/app.stet. Reading the keys and drawing the
-screen are only tested. And the game can't tell who is at the keyboard: whoever presses a key on a
-person's turn counts as that person.
+The proofs cover the game itself, up to `App` in src/app.stet and its parts. Reading the keys and
+drawing the screen are only tested. And the game can't tell who is at the keyboard: whoever presses
+a key on a person's turn counts as that person.
 
 - **The marble.** Its energy at each joint follows the last two columns of the table above, and it
   stops at the first piece that it's too slow for, and nowhere else. It never clears a loop with
@@ -141,32 +182,38 @@ person's turn counts as that person.
   brings the end closer, and there are at most eleven rounds. No move crashes or runs forever.
 
 ## What's only tested
-- The screen and the keys. Whole games are played beside a referee, src/referee.tests, which is a
-  plain second version of the rules. After each key, every word and number on the board has to be
-  what the referee expects, including the cards' small print, the bluff counts and the winner. The
-  games have one to four people, in any seats.
-- The forecast's wording and its row, and that there's no line on an empty track or after a
-  challenge.
-- That a seed and the same moves give the same game as they did before, for two recorded games.
-- That s is the only key that asks to see a hand, and that h or a terminal that's too small covers
-  it.
-- That each letter key does the same as a capital.
-- Which names `--seats` accepts, who is a computer, and that long names fit the screen.
-- That the timers move the game on and pause when they should, and that no frame of a run spoils its
-  result.
-- That n can't throw away a game that a person could still win, and that it starts a fresh one.
-- When q asks first, and what each key does while it's asking.
-- The picture of the track, some of the colors, and the numbers on the page of rules.
-- That the deck has the sizes in the table, that a hand is four cards, that the marble starts with 6,
-  and that each deal is fresh and fair.
-- The computers' odds and temperaments, and that they beat a player who doesn't think.
-- That a computer takes a challenge that's sure to win, and knows a sure loss when it sees one. Its
-  moves are checked against src/positions.tests, which tries every card that it hasn't seen.
+**The screen is checked against a referee,** src/referee.tests, which is a plain second version of
+the rules. The tests play whole games beside it, with one to four people in any seats. After each
+key, every word and number on the board has to be what the referee expects, including the forecast,
+the cards' small print, the bluff counts and the winner. Other tests look at the picture of the
+track, some of the colors, the page of rules, the fit of long names, and where the board sits in a
+large terminal.
+
+**The keys are tested by pressing them.** The tests check that only s shows a hand, and that h or a
+terminal that's too small covers it. They check when q asks first and what each key does while it's
+asking, and that n starts a fresh game but can't throw away one that a person could still win. Each
+letter has to work as a capital too.
+
+**The timing is tested on a simulated clock.** The computers and the marble have to move on at their
+set pace and pause when they should, and no frame of a run may give away its result.
+
+**The setup of a game is tested.** That covers the names that `--seats` accepts and which of them
+are computers, the sizes in the deck, the four cards of a hand and the marble's starting energy of
+6. Each deal has to be fresh and fair, and two recorded games check that a seed and the same moves
+still give the same game.
+
+**The computers' judgment is tested** against src/positions.tests, which tries every card that a
+player hasn't seen. A computer has to take a challenge that's sure to win, and to know a sure loss
+when it sees one. Other tests cover their odds and temperaments, and check that they beat a player
+who doesn't think.
 
 In the drawing and in setting up a new game, indexes and sums that the compiler can't prove safe are
 checked as the game runs.
 
 ## Where things are
+`stet test --scripts` runs the tests, and `stet prove` checks the proofs. NOTES.md lists the rules
+that must always hold.
+
 | In src/ | What it has |
 |-|-|
 | piece, deck, marble | The pieces, and the marble's run |
@@ -174,6 +221,9 @@ checked as the game runs.
 | forecast | The energy that a track could end with |
 | players | Who sits where, and the names that are allowed |
 | certainty, odds, computer | The computer players |
-| app, display, playback | The state of the interface, what the screen may know, and the timing of a run |
+| app, covering, leaving | The state of the interface, whose cards are on show, and when a game may be thrown away |
+| display, playback | What the screen may know, and the timing of a run |
 | view, board, help, words | The keys, the screens and their text |
 | track, rails, dots | The picture of the track |
+| view_tests/ | The tests of the screen and the keys, by subject, with their helpers in support/ |
+| referee, positions | The second versions that the tests compare with, which are kept apart on purpose |
