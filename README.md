@@ -49,7 +49,7 @@ with no seed.
 
 ## How to play
 Each round, the whole deck is shuffled, and each player who has tokens is dealt four cards. Nobody
-else sees your hand, not even its shapes, and a card that you don't build is never shown.
+else sees your hand, not even its shapes, and they never see a card that you don't build.
 
 On your turn, you either build a card onto the end of the track or challenge the last builder. An
 empty track can't be challenged. Hands aren't refilled during a round, so if you have no cards left,

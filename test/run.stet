@@ -1,6 +1,6 @@
 // Types into the built program, PROGRAM, on a terminal of its own, and checks what it draws.
 //
-// It plays one round at the game's real pace. Whole games are in src/view.tests.
+// It plays one round at the game's real pace. Whole games are in src/view_tests/.
 import exec
 import net
 import settings
